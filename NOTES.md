@@ -1,0 +1,16 @@
+# Notes
+
+## Open questions
+The brief leaves these open. Each has the answer that the game uses today.
+
+- **Is a cell safe if a ball that's announced, but not yet in, will cross it?** No. It's shown as closing, so that a safe cell never turns deadly without the full warning.
+- **Which way does a shove send a ball?** Away from the beetle, and straight up, down, left or right. An exact angle would change too fast for a person to aim it.
+- **Does a ball bounce off the beetle?** No, since only the cushion and a shove may turn it. It takes a life and rolls on.
+
+## Rules that must always hold
+1. A cell that's shown as safe lies wholly outside every ball's territory.
+2. A ball never leaves the table, and never leaves its territory unless I shove it, however long it rolls.
+3. I never lose a life on a safe cell, or to a ball that isn't in my cell.
+4. Balls pass through each other and through me. One changes course only at the cushion, where it bounces as off a mirror, or when I shove it.
+5. Every new ball is announced exactly 75 ticks (3 seconds) before it enters, and it enters where and how it was announced.
+6. A shove turns only one ball, which is within my reach, and the floor that's then shaded is that ball's new territory.

@@ -14,3 +14,7 @@ The brief leaves these open. Each has the answer that the game uses today.
 4. Balls pass through each other and through me. One changes course only at the cushion, where it bounces as off a mirror, or when I shove it.
 5. Every new ball is announced exactly 75 ticks (3 seconds) before it enters, and it enters where and how it was announced.
 6. A shove turns only one ball, which is within my reach, and the floor that's then shaded is that ball's new territory.
+
+## Other rules
+- A bounce is within half a degree of a mirror's, with two exceptions. One that's nearly head on may be up to 3.5 degrees off, to undo rounding. A ball that grazes the cushion leaves at up to 10 degrees to it, so that it can't cling there.
+- A ball ends its tick where it meets the cushion.

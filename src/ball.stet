@@ -1,0 +1,108 @@
+// A ball, which rolls in a straight line and bounces off the cushion.
+import ./floor { Direction, Point, half_length, half_width }
+import ./territory { Caustic, Territory, Velocity, caustic_of }
+
+// The distance that a ball rolls in a tick.
+pub const speed = 700
+
+// A ball that grazed the cushion more closely than this would bounce several times in a tick, so
+// its next bounce steepens it to this caustic.
+const widest_caustic = (half_width - 250) * (half_width - 250)
+
+pub type Ball {
+  pub readonly at: Point,
+  pub readonly velocity: Velocity,
+  pub readonly territory: Territory,
+  // Each bounce aims for this again, so that rounding errors never add up.
+  caustic: Caustic,
+}
+  claim @at.is_on_table()
+  claim @territory.holds_line(@at, @velocity)
+
+  // A ball is always in its territory.
+  claim @territory.covers(@at.x, @at.y)
+
+pub fn Ball.new(at: Point, velocity: Velocity) -> Ball {
+  require at.is_on_table()
+  claim result.at == at and result.velocity == velocity
+
+  caustic = min(caustic_of(at, velocity), widest_caustic)
+  Ball { at, velocity, caustic, territory: Territory.of_caustic(caustic) }
+}
+
+// Returns a ball's velocity along an axis.
+pub fn toward(direction: Direction) -> Velocity {
+  Velocity { x: direction.across * speed, y: direction.downward * speed }
+}
+
+// Returns a ball's velocity at an angle, in radians clockwise from the right.
+pub fn at_angle(angle: F64) -> Velocity {
+  Velocity { x: nearest(F64(speed) * angle.cos()), y: nearest(F64(speed) * angle.sin()) }
+}
+
+fn nearest(value: F64) -> Int { value.round().to_int() else panic("a stride is finite") }
+
+// Returns the ball one tick later. It depends on nothing but the ball, so nothing else can turn it.
+pub fn Ball.rolled(self) -> Ball {
+  claim result.territory == @territory
+
+  // Unless the cushion is in the way, it goes straight on.
+  claim if @ahead(speed).is_on_table() {
+    result.velocity == @velocity
+      and result.at.x == @at.x + @velocity.x
+      and result.at.y == @at.y + @velocity.y
+  }
+
+  next = @ahead(speed)
+  if next.is_on_table() { return Ball { ..self, at: next } }
+
+  at = @contact()
+  velocity = rebound(at, @velocity, @caustic)
+  if not @territory.holds_line(at, velocity) { panic("a territory's slack covers any rounding") }
+  Ball { ..self, at, velocity }
+}
+
+// Returns the point that's this far along the ball's line.
+fn Ball.ahead(self, distance: Int) -> Point {
+  require 0 <= distance <= speed
+
+  Point { x: @at.x + @velocity.x * distance / speed, y: @at.y + @velocity.y * distance / speed }
+}
+
+// Returns where the ball meets the cushion during this tick. It ends the tick there.
+fn Ball.contact(self) -> Point {
+  claim result.is_on_table()
+
+  for distance in reverse 1..speed {
+    point = @ahead(distance)
+    if point.is_on_table() { return point }
+  }
+
+  @at
+}
+
+// Returns the velocity that leaves the cushion at `at`, along a tangent to the caustic. That's the
+// mirror image of `incoming`, but without the error that `incoming` has from its own rounding.
+fn rebound(at: Point, incoming: Velocity, caustic: Caustic) -> Velocity {
+  (a, b) = (F64(half_length), F64(half_width))
+  (inward_x, inward_y) = (-F64(at.x) / (a * a), -F64(at.y) / (b * b))
+
+  // Joachimsthal's invariant: a unit velocity's dot product with that normal is the same at every
+  // bounce. If the ball meets the cushion head on, rounding can put the cosine just over 1.
+  invariant_product = (b * b - F64(caustic)).sqrt() / (a * b)
+  from_normal = min(invariant_product / inward_x.hypot(inward_y), 1.0).acos()
+
+  is_clockwise = inward_x * F64(incoming.y) - inward_y * F64(incoming.x) > 0.0
+  at_angle(inward_y.atan2(inward_x) + if is_clockwise { from_normal } else { -from_normal })
+}
+
+// Returns where the ball will be after each of the next ticks.
+pub fn Ball.path(self, ticks: Size) -> List<Point> {
+  var ball = self, points = List<Point>()
+  for _ in 0..ticks {
+    ball = ball.rolled()
+    points.push(ball.at)
+  }
+
+  points
+}

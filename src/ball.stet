@@ -1,6 +1,6 @@
 // A ball, which rolls in a straight line and bounces off the cushion.
 import ./floor { Direction, Point, half_length, half_width }
-import ./territory { Caustic, Territory, Velocity, caustic_of }
+import ./territory { Caustic, Territory, Velocity, caustic_of, covers_its_line }
 
 // The distance that a ball rolls in a tick.
 pub const speed = 700
@@ -27,7 +27,9 @@ pub fn Ball.new(at: Point, velocity: Velocity) -> Ball {
   claim result.at == at and result.velocity == velocity
 
   caustic = min(caustic_of(at, velocity), widest_caustic)
-  Ball { at, velocity, caustic, territory: Territory.of_caustic(caustic) }
+  region = Territory.of_caustic(caustic)
+  proof covers_its_line(region, at, velocity)
+  Ball { at, velocity, caustic, territory: region }
 }
 
 // Returns a ball's velocity along an axis.
@@ -54,11 +56,15 @@ pub fn Ball.rolled(self) -> Ball {
   }
 
   next = @ahead(speed)
-  if next.is_on_table() { return Ball { ..self, at: next } }
+  if next.is_on_table() {
+    proof covers_its_line(@territory, next, @velocity)
+    return Ball { ..self, at: next }
+  }
 
   at = @contact()
   velocity = rebound(at, @velocity, @caustic)
   if not @territory.holds_line(at, velocity) { panic("a territory's slack covers any rounding") }
+  proof covers_its_line(@territory, at, velocity)
   Ball { ..self, at, velocity }
 }
 

@@ -10,6 +10,8 @@
 // foci, and no part of the table is spared.
 import ./floor { Cell, Point, focus_squared, half_cell, half_width }
 
+part territory_proofs
+
 // The k of a line that crosses the table.
 pub type Caustic = Int where -focus_squared <= it <= half_width * half_width
 
@@ -54,6 +56,14 @@ pub fn Territory.spares(self, cell: Cell) -> Bool {
   x = if @edge > 0 { center.x.abs() + half_cell } else { max(center.x.abs() - half_cell, 0) }
   y = center.y.abs() + half_cell
   (a2, b2) = (@edge + focus_squared, @edge)
+  prove every point: Point {
+    if cell.has(point) {
+      point.x * point.x * b2 + point.y * point.y * a2 <= x * x * b2 + y * y * a2
+    }
+  } by {
+    weighs_less(point.x, point.y, x, y, a2, b2)
+  }
+
   x * x * b2 + y * y * a2 < a2 * b2
 }
 

@@ -42,7 +42,7 @@ pub fn at_angle(angle: F64) -> Velocity {
   Velocity { x: nearest(F64(speed) * angle.cos()), y: nearest(F64(speed) * angle.sin()) }
 }
 
-fn nearest(value: F64) -> Int { value.round().to_int() else panic("a stride is finite") }
+pub fn nearest(length: F64) -> Int { length.round().to_int() else panic("a length is finite") }
 
 // Returns the ball one tick later. It depends on nothing but the ball, so nothing else can turn it.
 pub fn Ball.rolled(self) -> Ball {

@@ -1,0 +1,137 @@
+// The rules of one game. Time is counted in ticks, and nothing here knows about the screen.
+import math { pi, tau }
+import random
+import ./ball { Ball, at_angle, nearest, toward }
+import ./beetle { Beetle }
+import ./floor { Cell, Direction, Point, half_length, half_width }
+
+pub const ticks_per_second = 25
+
+// How long before it enters that each ball is announced.
+pub const warning_ticks = 75
+
+pub const starting_lives = 3
+
+// How long after a hit that the beetle can't be hit again.
+const daze_ticks = 50
+
+pub data Announcement { ball: Ball, enters_at: Int }
+
+// A cell is `closing` if only the announced ball's territory reaches it.
+pub type Ground = safe | closing | exposed
+
+pub type Game {
+  pub readonly now: Int = 0,
+  pub readonly balls: List<Ball> = [],
+  pub readonly announced: Announcement?,
+  pub readonly beetle: Beetle = Beetle(),
+  pub readonly lives: Size = starting_lives,
+  dazed_until: Int = 0,
+  announces_at: Int = 0,
+  rng: random.Rng,
+}
+  // An announced ball is never overdue.
+  claim if @announced is some(next) { @now < next.enters_at <= @now + warning_ticks }
+
+pub fn Game.new(seed: u64) -> Game {
+  claim result.balls.is_empty()
+  claim result.announced is some(first) and first.enters_at == result.now + warning_ticks
+
+  // The first ball always circles the beetle, to show what a refuge is.
+  first = Ball(Point { x: -23_000, y: -13_000 }, toward(:right))
+  Game { announced: Announcement { ball: first, enters_at: warning_ticks }, rng: random.new(seed) }
+}
+
+pub fn Game.is_over(self) -> Bool { @lives == 0 }
+
+pub fn Game.is_dazed(self) -> Bool { @now < @dazed_until }
+
+pub fn Game.ground(self, cell: Cell) -> Ground {
+  // No point of a safe cell is in the territory of any ball, whether it's in play or announced.
+  claim if result is :safe {
+    every ball in @balls { is_outside(cell, ball) }
+      and if @announced is some(next) { is_outside(cell, next.ball) }
+  }
+
+  if not @balls.all(ball => ball.territory.spares(cell)) { return :exposed }
+  if @announced is some(next) and not next.ball.territory.spares(cell) { :closing } else { :safe }
+}
+
+spec fn is_outside(cell: Cell, ball: Ball) -> Bool {
+  every point: Point {
+    if cell.has(point) { not ball.territory.covers(point.x, point.y) }
+  }
+}
+
+pub fn Game.walk(edit self, direction: Direction) {
+  claim identical(self, Game { ..old self, beetle: @beetle })
+
+  @beetle.plan(direction)
+}
+
+pub fn Game.tick(edit self) {
+  require not @is_over()
+  claim @now == old @now + 1
+
+  // Each ball rolls as it would if it were alone on the table.
+  claim @balls.size >= (old @balls).size
+  claim every i, ball in old @balls { @balls[i] == ball.rolled() }
+
+  // A ball enters only if it was announced for this tick, and then it does, just as announced.
+  claim if old @announced is some(next) and next.enters_at == @now {
+    @balls.size == (old @balls).size + 1 and @balls.last() == next.ball and @announced is none
+  } else {
+    @balls.size == (old @balls).size
+  }
+
+  // An announcement gives the full warning, and stands until its ball enters.
+  claim if old @announced is none and @announced is some(next) {
+    next.enters_at == @now + warning_ticks
+  }
+
+  claim if old @announced is some(next) and next.enters_at != @now { @announced == next }
+
+  // A beetle that's on a cell that was shown as safe comes to no harm.
+  claim if (old self).ground(@beetle.cell) is :safe { @lives == old @lives }
+
+  // Only a ball in the beetle's own cell takes a life, and it takes just one.
+  claim @lives == old @lives
+    or (@lives == old @lives - 1 and (touches(old @balls, @beetle) or touches(@balls, @beetle)))
+
+  @now += 1
+
+  // This looks both before and after the balls roll, or the beetle could swap cells with one.
+  @beetle.walk(@now)
+  has_walked_into_ball = touches(@balls, @beetle)
+  @balls = @balls.map(ball => ball.rolled())
+
+  if @announced is some(next) {
+    if next.enters_at == @now {
+      @balls.push(next.ball)
+      @announced = none
+      @announces_at = @now + lull_ticks(@balls.size)
+    }
+  } else if @now >= @announces_at {
+    @announced = Announcement { ball: new_ball(edit @rng), enters_at: @now + warning_ticks }
+  }
+
+  if (has_walked_into_ball or touches(@balls, @beetle)) and @now >= @dazed_until {
+    @lives -= 1
+    @dazed_until = @now + daze_ticks
+  }
+}
+
+fn touches(balls: [Ball], beetle: Beetle) -> Bool { balls.any(ball => beetle.cell.has(ball.at)) }
+
+// The time from one ball's entry to the next announcement. The first few come quickly, since they
+// are easy to dodge, and the rest leave time to herd each one.
+fn lull_ticks(ball_count: Size) -> Int { min(2 * ball_count + 1, 11) * ticks_per_second }
+
+// Returns a ball that sets off from a random place by the cushion, at a random angle.
+fn new_ball(edit rng: random.Rng) -> Ball {
+  around = rng.float() * tau
+  (x, y) = (F64(half_length - 200) * around.cos(), F64(half_width - 200) * around.sin())
+  at = Point { x: nearest(x), y: nearest(y) }
+  inward = (-F64(half_length) * around.sin()).atan2(-F64(half_width) * around.cos())
+  Ball(at, at_angle(inward + (rng.float() - 0.5) * 0.75 * pi))
+}

@@ -1,0 +1,92 @@
+// A game with just these balls, and none to come.
+fn game_with(balls: List<Ball>) -> Game {
+  Game { balls, announced: none, announces_at: 1_000_000, rng: random.new(1) }
+}
+
+fn ball_at(x: floor.X, y: floor.Y, direction: Direction) -> Ball {
+  Ball(Point { x, y }, toward(direction))
+}
+
+fn Game.wait(edit self, ticks: Int) {
+  for _ in 0..ticks { @tick() }
+}
+
+fn Game.refuge(self) -> List<Cell> { floor.cells.filter(cell => @ground(cell) is :safe) }
+
+test "the beetle starts in the first ball's refuge" {
+  game = Game(7)
+  expect game.ground(game.beetle.cell) == :safe
+  expect game.ground(Cell { column: 0, row: -7 }) == :closing
+}
+
+test "each ball enters 75 ticks after it's announced, as it was announced" {
+  var game = Game { ..Game(each(u64(1), 2, 3)), lives: 1000 }
+  var announcements = [(0, (game.announced else panic("none at first")).ball)].map(pair => pair)
+  var entries = List<(Int, Ball)>()
+  while entries.size < 12 {
+    (was_announced, count) = (game.announced is not none, game.balls.size)
+    game.tick()
+    if not was_announced and game.announced is some(next) {
+      announcements.push((game.now, next.ball))
+    }
+
+    for ball in game.balls[count..] { entries.push((game.now, ball)) }
+  }
+
+  expect entries == announcements.map(((at, ball)) => (at + 75, ball))
+}
+
+test "new balls have both kinds of territory" {
+  var rng = random.new(1)
+  shapes = List.filled_by(5000, _ => new_ball(edit rng).territory.shape())
+  expect shapes.count(shape => shape is :around_middle) > 1500
+  expect shapes.count(shape => shape is :between_ends) > 1500
+}
+
+test "balls that meet head on pass through each other" {
+  var game = game_with([ball_at(-2100, 8000, :right), ball_at(2100, 8000, :left)])
+  game.wait(3)
+  expect game.balls[0].at == game.balls[1].at
+  game.wait(3)
+  expect game.balls.map(ball => Int(ball.at.x)) == [2100, -2100]
+}
+
+test "a ball takes one life as it crosses the beetle, and rolls on" {
+  var game = game_with([ball_at(-3500, 0, :right)])
+  game.wait(3)
+  expect game.lives == 3
+  game.wait(1)
+  expect game.lives == 2 and game.is_dazed()
+  game.wait(6)
+  expect game.lives == 2 and game.balls[0].at == Point { x: 3500, y: 0 }
+}
+
+test "a ball in the next cell is a miss" {
+  var game = game_with([ball_at(-3500, each(1000, -1001), :right)])
+  game.wait(10)
+  expect game.lives == 3
+}
+
+test "the beetle can't swap cells with a ball" {
+  var game = game_with([ball_at(1200, 0, :left)])
+  game.walk(:right)
+  game.tick()
+  expect game.lives == 2
+}
+
+test "the third hit ends the game" {
+  var game = game_with([ball_at(0, 5000, :down)])
+  while not game.is_over() { game.tick() }
+  expect 150 < game.now < 160
+}
+
+test "the refuge is what all of the territories leave" {
+  (high, low) = (ball_at(0, -14_000, :left), ball_at(0, 8000, :left))
+  across = ball_at(9000, 0, :up)
+  expect game_with([high, low]).refuge() == game_with([low]).refuge()
+
+  // Balls of both kinds leave only a patch around each focus.
+  refuge = game_with([high, across]).refuge()
+  expect refuge.has(Cell { column: 13, row: 0 }) and refuge.has(Cell { column: -13, row: 0 })
+  expect not refuge.has(Cell { column: 0, row: 0 }) and not refuge.has(Cell { column: 16, row: 0 })
+}

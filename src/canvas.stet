@@ -1,0 +1,116 @@
+// A picture of the table in characters, which is drawn in layers over the felt.
+//
+// A cell of the floor is two characters side by side, which makes it square on most terminals.
+import extra/tui { Color, Frame, Style }
+import ./floor { Cell, Point, cell_size, half_cell, half_length, half_width }
+
+// The number of cells from the middle one to the edge of the picture.
+const cells_across = floor.last_column + 2
+const cells_down = floor.last_row + 1
+
+pub const columns = 2 * (2 * cells_across + 1)
+pub const rows = 2 * cells_down + 1
+
+const wood = Color.numbered(94)
+const blank_braille = 0x2800
+
+// The bit for each dot of a braille character, by its row and column.
+const dot_bits = [[0x01, 0x08], [0x02, 0x10], [0x04, 0x20], [0x40, 0x80]]
+
+// How one cell of felt looks. `pattern` has two characters, and tells felts apart without color.
+pub data Felt { background: Color, color: Color = :usual, pattern: [Char; 2] = [' ', ' '] }
+
+type Tile { char: Char, style: Style, is_cushion: Bool = false }
+type Material = felt | cushion | outside
+
+pub type Canvas { tiles: List<Tile> } where tiles.size == columns * rows
+
+// Draws the empty table, and asks `felt_of` how each cell looks.
+pub fn Canvas.new(felt_of: fn(Cell) -> Felt) -> Canvas {
+  var tiles = List<Tile>()
+  for row in -cells_down..=cells_down {
+    for column in -cells_across..=cells_across {
+      cell = Cell { column, row }
+      felt = felt_of(cell)
+      for half in 0..2 { tiles.push(tile_of(cell, half, felt)) }
+    }
+  }
+
+  Canvas { tiles }
+}
+
+// Returns the left or right half of a cell. The cushion is drawn in half blocks, to look rounder.
+fn tile_of(cell: Cell, half: Int, felt: Felt) -> Tile {
+  on_felt = Style { color: felt.color, background: felt.background }
+  if cell.is_floor() { return Tile { char: felt.pattern[half], style: on_felt } }
+
+  center = cell.center()
+  x = center.x + (2 * half - 1) * half_cell / 2
+  (top, bottom) = (material(x, center.y - half_cell / 2), material(x, center.y + half_cell / 2))
+  background = if top is :felt or bottom is :felt { felt.background } else { Color.usual }
+  char = match (top, bottom) {
+    (:cushion, :cushion) => '█'
+    (:cushion, _) => '▀'
+    (_, :cushion) => '▄'
+    else => ' '
+  }
+
+  Tile { char, style: Style { color: wood, background }, is_cushion: char != ' ' }
+}
+
+fn material(x: Int, y: Int) -> Material {
+  if is_within(x, y, 500) { :felt } else if is_within(x, y, 2300) { :cushion } else { :outside }
+}
+
+// Returns whether the point is inside the table's ellipse, once that's grown by `margin`.
+fn is_within(x: Int, y: Int, margin: Int) -> Bool {
+  (F64(x) / F64(half_length + margin)).hypot(F64(y) / F64(half_width + margin)) <= 1.0
+}
+
+// Returns the column and row of the character that shows a point.
+pub fn place_of(point: Point) -> (Int, Int) {
+  (
+    (point.x + half_cell).floor_div(half_cell) + 2 * cells_across,
+    (point.y + half_cell).floor_div(cell_size) + cells_down,
+  )
+}
+
+fn Canvas.tile_at(self, point: Point) -> edit Tile {
+  (column, row) = place_of(point)
+  @tiles[row * columns + column]
+}
+
+// Draws a character on the felt, at a point of the table.
+pub fn Canvas.mark(edit self, point: Point, char: Char, color: Color) {
+  edit tile = @tile_at(point)
+  tile.char = char
+  tile.style = Style { color, background: tile.style.background, bold: true }
+}
+
+// Draws one of the eight dots of a braille character, and keeps any others that it has.
+pub fn Canvas.dot(edit self, point: Point, color: Color) {
+  edit tile = @tile_at(point)
+  if tile.is_cushion { return }
+
+  dot_size = cell_size / 4
+  (x, y) = (point.x.floor_mod(half_cell), (point.y + half_cell).floor_mod(cell_size))
+  before = if tile.char is '\u{2800}'..='⣿' { Int(tile.char) } else { blank_braille }
+  code = before | dot_bits[y / dot_size][x / dot_size]
+  tile.char = Char.of(u32(code)) else panic("every pattern of dots is a character")
+  tile.style = Style { color, background: tile.style.background }
+}
+
+// Covers both characters of a cell.
+pub fn Canvas.fill(edit self, cell: Cell, chars: [Char; 2], style: Style) {
+  center = cell.center()
+  for half, char in chars {
+    @tile_at(Point { x: center.x + (half - 1) * half_cell, y: center.y }) = Tile { char, style }
+  }
+}
+
+// Copies the picture to the top left of a frame.
+pub fn Canvas.show(self, edit frame: Frame) {
+  for at, tile in @tiles {
+    frame.put(at % columns, at / columns, "{tile.char}", tile.style)
+  }
+}

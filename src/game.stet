@@ -17,6 +17,10 @@ const daze_ticks = 50
 
 pub data Announcement { ball: Ball, enters_at: Int }
 
+pub fn Announcement.seconds_left(self, now: Int) -> Int {
+  (@enters_at - now).ceil_div(ticks_per_second)
+}
+
 // A cell is `closing` if only the announced ball's territory reaches it.
 pub type Ground = safe | closing | exposed
 

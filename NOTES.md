@@ -18,3 +18,7 @@ The brief leaves these open. Each has the answer that the game uses today.
 ## Other rules
 - A bounce is within half a degree of a mirror's, with two exceptions. One that's nearly head on may be up to 3.5 degrees off, to undo rounding. A ball that grazes the cushion leaves at up to 10 degrees to it, so that it can't cling there.
 - A ball ends its tick where it meets the cushion.
+- A shove reaches three and a half cells, and takes the nearest ball, or the older of two that are as near. A ball that's exactly diagonal goes left or right. After any shove, even a miss, the next has to wait 12 ticks.
+- The beetle walks at most one cell every 2 ticks, and can't be hit for 2 seconds after a hit.
+- The first ball is the same in every game, and circles the beetle. The rest set off from a random place by the cushion. The wait from one's entry to the next announcement grows from 3 seconds to 11.
+- The game stands still while the window is too small for the table.

@@ -37,6 +37,12 @@ pub fn Point.is_on_table(self) -> Bool {
   @x * @x * b2 + @y * @y * a2 <= a2 * b2
 }
 
+// Returns none if that's off the table.
+pub fn Point.moved(self, x: Int, y: Int) -> Point? {
+  point = Point { x: try X.of(@x + x), y: try Y.of(@y + y) }
+  if point.is_on_table() { point } else { none }
+}
+
 pub fn Point.distance_squared(self, other: Point) -> Int {
   (@x - other.x) * (@x - other.x) + (@y - other.y) * (@y - other.y)
 }

@@ -4,6 +4,7 @@ import random
 import ./ball { Ball, at_angle, nearest, toward }
 import ./beetle { Beetle }
 import ./floor { Cell, Direction, Point, half_length, half_width }
+import ./territory { Territory }
 
 pub const ticks_per_second = 25
 
@@ -14,6 +15,20 @@ pub const starting_lives = 3
 
 // How long after a hit that the beetle can't be hit again.
 const daze_ticks = 50
+
+// How far from the middle of the beetle a ball can be shoved: three and a half cells.
+pub const reach = 7000
+
+// How long after a shove, even one that missed, before the next. So holding the key is no use.
+const recovery_ticks = 12
+
+// How long a shoved ball's new territory is shaded.
+const shade_ticks = 30
+
+// What a shove would do: send the ball at this index in this direction.
+pub data Aim { index: Size, direction: Direction }
+
+type Shade { territory: Territory, until: Int }
 
 pub data Announcement { ball: Ball, enters_at: Int }
 
@@ -32,6 +47,8 @@ pub type Game {
   pub readonly lives: Size = starting_lives,
   dazed_until: Int = 0,
   announces_at: Int = 0,
+  next_shove_at: Int = 0,
+  shade: Shade? = none,
   rng: random.Rng,
 }
   // An announced ball is never overdue.
@@ -71,6 +88,72 @@ pub fn Game.walk(edit self, direction: Direction) {
   claim identical(self, Game { ..old self, beetle: @beetle })
 
   @beetle.plan(direction)
+}
+
+pub fn Game.can_shove(self) -> Bool { @now >= @next_shove_at }
+
+// Returns what a shove would do now, or none if it would do nothing.
+pub fn Game.aim(self) -> Aim? {
+  claim (result is not none) == (@can_shove() and @balls.any(ball => is_in_reach(ball, @beetle)))
+  claim if result is some(aim) {
+    aim.index < @balls.size and is_in_reach(@balls[aim.index], @beetle)
+  }
+
+  center = @beetle.cell.center()
+  index = try @balls.find_min_by(ball => ball.at.distance_squared(center))
+  if not @can_shove() or not is_in_reach(@balls[index], @beetle) { return none }
+  Aim { index, direction: away_from(center, @balls[index].at) }
+}
+
+fn is_in_reach(ball: Ball, beetle: Beetle) -> Bool {
+  ball.at.distance_squared(beetle.cell.center()) <= reach * reach
+}
+
+// Returns the direction that's nearest to straight away from `center`.
+fn away_from(center: Point, point: Point) -> Direction {
+  // A shove never sends a ball toward the beetle.
+  claim result.across * (point.x - center.x) + result.downward * (point.y - center.y) >= 0
+
+  (x, y) = (point.x - center.x, point.y - center.y)
+  if x.abs() >= y.abs() {
+    return if x < 0 { :left } else { :right }
+  }
+
+  if y < 0 { :up } else { :down }
+}
+
+pub fn Game.shove(edit self) {
+  claim identical(self, Game {
+    ..old self,
+    balls: @balls,
+    shade: @shade,
+    next_shove_at: @next_shove_at,
+  })
+
+  claim @balls.size == (old @balls).size
+  claim if (old self).aim() is none { @balls == old @balls and @shaded() == (old self).shaded() }
+
+  // The ball that was aimed at turns where it is, its new territory is shaded, and no other
+  // changes.
+  claim if (old self).aim() is some(aim) {
+    @balls[aim.index].at == (old @balls)[aim.index].at
+      and @balls[aim.index].velocity == toward(aim.direction)
+      and @shaded() == @balls[aim.index].territory
+      and every i, ball in old @balls { i == aim.index or @balls[i] == ball }
+  }
+
+  if not @can_shove() { return }
+  if @aim() is some(aim) {
+    @balls[aim.index] = Ball(@balls[aim.index].at, toward(aim.direction))
+    @shade = Shade { territory: @balls[aim.index].territory, until: @now + shade_ticks }
+  }
+
+  @next_shove_at = @now + recovery_ticks
+}
+
+// Returns the territory of a ball that was just shoved.
+pub fn Game.shaded(self) -> Territory? {
+  if @shade is some(shade) and @now < shade.until { shade.territory } else { none }
 }
 
 pub fn Game.tick(edit self) {

@@ -1,9 +1,10 @@
 // How a game looks on the table.
+import math { tau }
 import extra/tui { Color, Style }
-import ./ball { Ball }
+import ./ball { Ball, nearest, toward }
 import ./canvas { Canvas, Felt }
-import ./floor { Cell, Point }
-import ./game { Announcement, Game }
+import ./floor { Cell, Direction, Point }
+import ./game { Announcement, Game, reach }
 import ./territory { Shape }
 
 // A ball's look tells what kind of territory it has, so that the odd one out is easy to spot.
@@ -19,17 +20,33 @@ table ball_color(shape: Shape) -> Color {
   :whole_table   => :numbered(203)
 }
 
+table shade_color(shape: Shape) -> Color {
+  :around_middle => :numbered(31)
+  :between_ends  => :numbered(132)
+  :whole_table   => :numbered(124)
+}
+
+table arrow(direction: Direction) -> Char {
+  :up    => '↑'
+  :down  => '↓'
+  :left  => '←'
+  :right => '→'
+}
+
 const plain_felt = Felt { background: :numbered(22) }
 const safe_felt = Felt { background: :numbered(29), color: :numbered(121), pattern: ['·', ' '] }
 const closing_felt = Felt { background: :numbered(58), color: :numbered(178), pattern: ['×', ' '] }
 
 const tail_ticks = 6
 const preview_ticks = 24
+const reach_dots = 16
 
 pub fn draw(game: Game) -> Canvas {
   var picture = Canvas(cell => felt_of(game, cell))
+  if game.can_shove() { draw_reach(edit picture, game.beetle.cell.center()) }
   if game.announced is some(next) { draw_announcement(edit picture, next, game.now) }
   for ball in game.balls { draw_tail(edit picture, ball) }
+  if game.aim() is some(aim) { draw_aim(edit picture, game.balls[aim.index], aim.direction) }
   draw_beetle(edit picture, game)
   for ball in game.balls {
     shape = ball.territory.shape()
@@ -45,8 +62,27 @@ fn felt_of(game: Game, cell: Cell) -> Felt {
   match game.ground(cell) {
     :safe => safe_felt
     :closing => closing_felt
-    :exposed => plain_felt
+    :exposed => if game.shaded() is some(territory) and not territory.spares(cell) {
+      Felt { ..plain_felt, color: shade_color(territory.shape()), pattern: ['▒', '▒'] }
+    } else {
+      plain_felt
+    }
   }
+}
+
+fn draw_reach(edit picture: Canvas, center: Point) {
+  for i in 0..reach_dots {
+    angle = (F64(i) + 0.5) * tau / F64(reach_dots)
+    (x, y) = (nearest(F64(reach) * angle.cos()), nearest(F64(reach) * angle.sin()))
+    if center.moved(x, y) is some(point) { picture.dot(point, :numbered(172)) }
+  }
+}
+
+// Points the way that a shove would send the ball, in the color that the ball would then have.
+fn draw_aim(edit picture: Canvas, ball: Ball, direction: Direction) {
+  shape = Ball(ball.at, toward(direction)).territory.shape()
+  (x, y) = (direction.across * floor.cell_size, direction.downward * floor.cell_size)
+  if ball.at.moved(x, y) is some(point) { picture.mark(point, arrow(direction), ball_color(shape)) }
 }
 
 // Counts the seconds down where the ball will enter, and dots the start of its path.
@@ -60,8 +96,8 @@ fn draw_announcement(edit picture: Canvas, next: Announcement, now: Int) {
 
 fn draw_tail(edit picture: Canvas, ball: Ball) {
   for back in 1..=tail_ticks {
-    point = Point { x: ball.at.x - back * ball.velocity.x, y: ball.at.y - back * ball.velocity.y }
-    if point.is_on_table() { picture.dot(point, ball_color(ball.territory.shape())) }
+    point = ball.at.moved(-back * ball.velocity.x, -back * ball.velocity.y) else return
+    picture.dot(point, ball_color(ball.territory.shape()))
   }
 }
 

@@ -44,6 +44,7 @@ fn handle_events(edit app: App) {
         }
       }
 
+      if ui.is_pressed(:char(' ')) { app.game.shove() }
       if ui.every("tick", tick_time) { app.tick() }
     }
     :over => if ui.is_pressed(:enter) { app.play_again() }
@@ -98,7 +99,7 @@ fn advice(app: App) -> Run {
 
 fn key_help(app: App) -> Str {
   match app.phase {
-    :playing => "arrows walk   q quit"
+    :playing => "arrows walk   space shove   q quit"
     :over => "enter play again   q quit"
   }
 }

@@ -94,3 +94,24 @@ test "after the last life the table stands still, until Enter starts a new game"
   player.press("\r")
   expect player.screen().contains("♥ ♥ ♥") and player.app.game.now == 0
 }
+
+test "an arrow shows the aim, and Space shoves and briefly shades just the new territory" {
+  var player = Player(1)
+  for _ in 0..4 {
+    player.press("w")
+    player.wait(2)
+  }
+
+  while not player.screen().contains("↑") { player.wait(1) }
+  player.press(" ")
+  ball = player.app.game.balls[0]
+  expect ball.velocity.x == 0 and ball.velocity.y < 0
+
+  // Only the ball, its tail and the beetle are drawn over the shading.
+  shaded = cells_showing(player.screen(), '▒')
+  expect not shaded.any(cell => ball.territory.spares(cell))
+  expect floor.cells.count(cell => not ball.territory.spares(cell)) - shaded.size <= 5
+
+  player.wait(30)
+  expect not player.screen().contains("▒")
+}

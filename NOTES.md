@@ -22,3 +22,4 @@ The brief leaves these open. Each has the answer that the game uses today.
 - The beetle walks at most one cell every 2 ticks, and can't be hit for 2 seconds after a hit.
 - The first ball is the same in every game, and circles the beetle. The rest set off from a random place by the cushion. The wait from one's entry to the next announcement grows from 3 seconds to 11.
 - The game stands still while the window is too small for the table.
+- A new piece of chalk is at least 7 cells from the last, on a cell that isn't safe at that moment. It stays there even if a shove then makes the cell safe.

@@ -3,6 +3,7 @@ import math { pi, tau }
 import random
 import ./ball { Ball, at_angle, nearest, toward }
 import ./beetle { Beetle }
+import ./chalk { Chalk }
 import ./floor { Cell, Direction, Point, half_length, half_width }
 import ./territory { Territory }
 
@@ -44,6 +45,7 @@ pub type Game {
   pub readonly balls: List<Ball> = [],
   pub readonly announced: Announcement?,
   pub readonly beetle: Beetle = Beetle(),
+  pub readonly chalk: Chalk = Chalk(),
   pub readonly lives: Size = starting_lives,
   dazed_until: Int = 0,
   announces_at: Int = 0,
@@ -205,6 +207,18 @@ pub fn Game.tick(edit self) {
   if (has_walked_into_ball or touches(@balls, @beetle)) and @now >= @dazed_until {
     @lives -= 1
     @dazed_until = @now + daze_ticks
+  }
+
+  @look_for_chalk()
+}
+
+fn Game.look_for_chalk(edit self) {
+  claim identical(self, Game { ..old self, chalk: @chalk, rng: @rng })
+
+  if @ground(@beetle.cell) is :safe { @chalk.note_shelter() }
+  if @beetle.cell == @chalk.cell {
+    unsafe = floor.cells.filter(cell => @ground(cell) is not :safe)
+    @chalk.gather(@balls.size, unsafe, edit @rng)
   }
 }
 

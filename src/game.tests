@@ -136,3 +136,44 @@ test "shoving the odd ball out wins the refuge back" {
   game.shove()
   expect game.ground(game.beetle.cell) == :safe
 }
+
+// Walks straight to a cell, whatever is in the way.
+fn Game.walk_to(edit self, goal: Cell) {
+  while @beetle.cell != goal {
+    @walk(
+      Direction.all.min_by(direction => {
+        if @beetle.cell.neighbor(direction) is some(cell) {
+          cell.center().distance_squared(goal.center())
+        } else {
+          Int.max_value()
+        }
+      }) else panic("there are four directions")
+    )
+    @wait(2)
+  }
+}
+
+test "chalk is worth a point more for each ball if the trip began in a refuge" {
+  var game = game_with([ball_at(0, -9000, :right), ball_at(0, -9000, :left)])
+  game.tick()
+  expect game.chalk.worth(2) == 3
+  game.walk_to(copy game.chalk.cell)
+  expect (game.chalk.gathered, game.chalk.score, game.chalk.worth(2)) == (1, 3, 1)
+}
+
+test "with no refuge, each piece is worth one point" {
+  var game = Game { ..game_with([ball_at(9000, 0, :right)]), lives: 1000 }
+  for _ in 0..5 { game.walk_to(copy game.chalk.cell) }
+  expect (game.chalk.gathered, game.chalk.score) == (5, 5)
+}
+
+test "new chalk is far away and outside the refuge, even the largest refuge" {
+  ball = each(ball_at(0, -18_500, :right), ball_at(0, 18_000, :up))
+  var game = Game { ..game_with([ball]), lives: 1000 }
+  for _ in 0..100 {
+    last = copy game.chalk.cell
+    game.walk_to(last)
+    expect game.chalk.cell.is_floor() and game.ground(game.chalk.cell) == :exposed
+    expect game.chalk.cell.center().distance_squared(last.center()) >= 14_000 * 14_000
+  }
+}

@@ -36,6 +36,7 @@ table arrow(direction: Direction) -> Char {
 const plain_felt = Felt { background: :numbered(22) }
 const safe_felt = Felt { background: :numbered(29), color: :numbered(121), pattern: ['·', ' '] }
 const closing_felt = Felt { background: :numbered(58), color: :numbered(178), pattern: ['×', ' '] }
+const chalk_style = Style { color: :numbered(27), background: :numbered(231), bold: true }
 
 const tail_ticks = 6
 const preview_ticks = 24
@@ -46,6 +47,7 @@ pub fn draw(game: Game) -> Canvas {
   if game.can_shove() { draw_reach(edit picture, game.beetle.cell.center()) }
   if game.announced is some(next) { draw_announcement(edit picture, next, game.now) }
   for ball in game.balls { draw_tail(edit picture, ball) }
+  picture.fill(game.chalk.cell, ['[', ']'], chalk_style)
   if game.aim() is some(aim) { draw_aim(edit picture, game.balls[aim.index], aim.direction) }
   draw_beetle(edit picture, game)
   for ball in game.balls {

@@ -3,6 +3,7 @@ import extra/term_ui as ui
 import extra/tui { Key, Run, Style }
 import ./app { App }
 import ./canvas
+import ./chalk
 import ./floor { Direction }
 import ./game { Game, starting_lives, ticks_per_second }
 import ./scene
@@ -11,6 +12,9 @@ const tick_time = 1s / ticks_per_second
 
 // The table has a line above it and two below.
 const needed_rows = canvas.rows + 3
+
+// With fewer safe cells than this, the player is told how to make more.
+const roomy_refuge = 16
 
 table walking_keys(direction: Direction) -> [Key; 3] {
   :up    => [:up, :char('w'), :char('k')]
@@ -72,7 +76,10 @@ fn draw(app: App) {
 
 fn status_line(game: Game) {
   ui.row(gap: 3, () => {
+    ui.label("Score {game.chalk.score}", style: Style { bold: true })
+    ui.label("Next chalk +{game.chalk.worth(game.balls.size)}")
     ui.label("Balls {game.balls.size}")
+    ui.label("Refuge {refuge_size(game)}")
     ui.spacer()
     hearts = "♥ ".repeat(game.lives) + "♡ ".repeat(starting_lives - game.lives)
     ui.label(hearts, style: Style { color: :red })
@@ -83,7 +90,10 @@ fn status_line(game: Game) {
 fn advice(app: App) -> Run {
   game = app.game
   if app.phase is :over {
-    return Run { text: "Squashed!", style: Style { color: :red, bold: true } }
+    return Run {
+      text: "Squashed! You scored {game.chalk.score}.",
+      style: Style { color: :red, bold: true },
+    }
   }
 
   if game.announced is some(next) {
@@ -94,7 +104,27 @@ fn advice(app: App) -> Run {
     }
   }
 
-  Run { text: "No ball can reach the dotted floor." }
+  if refuge_size(game) < roomy_refuge { return Run { text: herding_advice(game) } }
+  if game.chalk.has_sheltered {
+    return Run { text: "Watch for a gap, and run for the chalk []." }
+  }
+
+  Run {
+    text: "Touch the dotted refuge, and the next chalk is worth {chalk.sheltered_worth(game.balls.size)}.",
+  }
+}
+
+fn refuge_size(game: Game) -> Int { floor.cells.count(cell => game.ground(cell) is :safe) }
+
+// Suggests the refuge that most of the balls already leave.
+fn herding_advice(game: Game) -> Str {
+  circling = game.balls.count(ball => ball.territory.shape() is :around_middle)
+  crossing = game.balls.count(ball => ball.territory.shape() is :between_ends)
+  if circling >= crossing {
+    "To clear the middle, shove balls ← or → near the top or bottom."
+  } else {
+    "To clear the ends, shove balls ↑ or ↓ near the middle."
+  }
 }
 
 fn key_help(app: App) -> Str {

@@ -107,11 +107,26 @@ test "an arrow shows the aim, and Space shoves and briefly shades just the new t
   ball = player.app.game.balls[0]
   expect ball.velocity.x == 0 and ball.velocity.y < 0
 
-  // Only the ball, its tail and the beetle are drawn over the shading.
+  // Only the ball, its tail, the chalk and the beetle are drawn over the shading.
   shaded = cells_showing(player.screen(), '▒')
   expect not shaded.any(cell => ball.territory.spares(cell))
   expect floor.cells.count(cell => not ball.territory.spares(cell)) - shaded.size <= 5
 
   player.wait(30)
   expect not player.screen().contains("▒")
+}
+
+test "walking to the chalk scores it, and another piece appears" {
+  var player = Player(1)
+  player.wait(75)
+  expect cells_showing(player.screen(), '[') == [Cell { column: 4, row: 8 }]
+  expect player.screen().contains("Score 0   Next chalk +2")
+  for key in "ddddssssssss".chars {
+    player.press("{key}")
+    player.wait(2)
+  }
+
+  expect player.screen().contains("Score 2   Next chalk +1")
+  expect player.screen().contains("Touch the dotted refuge, and the next chalk is worth 2.")
+  expect cells_showing(player.screen(), '[') == [player.app.game.chalk.cell]
 }

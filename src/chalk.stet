@@ -1,0 +1,37 @@
+// The piece of chalk that's on the table, and the score.
+import random
+import ./floor { Cell, cell_size }
+
+// A new piece is at least this far from the last.
+const min_distance = 7 * cell_size
+
+pub type Chalk {
+  pub readonly cell: Cell,
+  pub readonly gathered: Int = 0,
+  pub readonly score: Int = 0,
+  // Whether the beetle has been on a safe cell since it took the last piece.
+  pub readonly has_sheltered: Bool = false,
+}
+
+// The first piece is just outside the first ball's refuge.
+pub fn Chalk.new() -> Chalk { Chalk { cell: Cell { column: 4, row: 8 } } }
+
+// A trip that sets out from a refuge earns a point more for each ball on the table.
+pub fn sheltered_worth(ball_count: Size) -> Int { 1 + ball_count }
+
+pub fn Chalk.worth(self, ball_count: Size) -> Int {
+  if @has_sheltered { sheltered_worth(ball_count) } else { 1 }
+}
+
+pub fn Chalk.note_shelter(edit self) { @has_sheltered = true }
+
+// Scores this piece, and puts the next one on one of the `unsafe` cells.
+pub fn Chalk.gather(edit self, ball_count: Size, unsafe: [Cell], edit rng: random.Rng) {
+  @score += @worth(ball_count)
+  @gathered += 1
+  @has_sheltered = false
+
+  here = @cell.center()
+  far = unsafe.filter(cell => cell.center().distance_squared(here) >= min_distance * min_distance)
+  @cell = rng.choice(far) else panic("the middles of the long sides are unsafe, and one is far")
+}

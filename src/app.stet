@@ -2,9 +2,15 @@
 import random
 import ./game { Game }
 
-pub type Phase = playing | over
+pub type Phase = title | playing | paused | over
 
-pub type App { pub game: Game, pub readonly phase: Phase = :playing, seeds: random.Rng }
+pub type App {
+  pub game: Game,
+  pub readonly phase: Phase = :title,
+  // The highest score of the games that have ended.
+  pub readonly best: Int = 0,
+  seeds: random.Rng,
+}
 
 // The same seed gives the same games.
 pub fn App.new(seed: u64) -> App {
@@ -13,13 +19,21 @@ pub fn App.new(seed: u64) -> App {
   App { game, seeds }
 }
 
+// Starts, resumes or plays again.
+pub fn App.play(edit self) {
+  if @game.is_over() { @game = Game(@seeds.next()) }
+  @phase = :playing
+}
+
+pub fn App.pause(edit self) {
+  if @phase is :playing { @phase = :paused }
+}
+
 pub fn App.tick(edit self) {
   if @phase is not :playing { return }
   @game.tick()
-  if @game.is_over() { @phase = :over }
-}
-
-pub fn App.play_again(edit self) {
-  @game = Game(@seeds.next())
-  @phase = :playing
+  if @game.is_over() {
+    @phase = :over
+    @best = max(@best, @game.chalk.score)
+  }
 }

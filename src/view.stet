@@ -1,12 +1,13 @@
 // What the screen shows, and what each key does.
 import extra/term_ui as ui
 import extra/tui { Key, Run, Style }
-import ./app { App }
+import ./app { App, Phase }
 import ./canvas
 import ./chalk
 import ./floor { Direction }
 import ./game { Game, starting_lives, ticks_per_second }
 import ./scene
+import ./title
 
 const tick_time = 1s / ticks_per_second
 
@@ -49,9 +50,13 @@ fn handle_events(edit app: App) {
       }
 
       if ui.is_pressed(:char(' ')) { app.game.shove() }
+      if ui.is_pressed(:char('p')) { app.pause() }
       if ui.every("tick", tick_time) { app.tick() }
     }
-    :over => if ui.is_pressed(:enter) { app.play_again() }
+    :paused => if ui.is_pressed(:char('p')) or ui.is_pressed(:enter) { app.play() }
+
+    // Space won't do here, since the player may still be shoving as the game ends.
+    :title | :over => if ui.is_pressed(:enter) { app.play() }
   }
 }
 
@@ -67,11 +72,17 @@ fn centered(children: fn()) {
 }
 
 fn draw(app: App) {
-  status_line(app.game)
-  ui.canvas(height: :fixed(canvas.rows), (edit frame) => scene.draw(app.game).show(edit frame))
-  message = advice(app)
+  if app.phase is :title {
+    ui.label("")
+    ui.canvas(height: :fixed(canvas.rows), (edit frame) => title.show(edit frame))
+  } else {
+    status_line(app.game)
+    ui.canvas(height: :fixed(canvas.rows), (edit frame) => scene.draw(app.game).show(edit frame))
+  }
+
+  message = message_for(app)
   ui.label(message.text, style: message.style, align: :center)
-  ui.label(key_help(app), style: Style { dim: true }, align: :center)
+  ui.label(key_help(app.phase), style: Style { dim: true }, align: :center)
 }
 
 fn status_line(game: Game) {
@@ -86,16 +97,20 @@ fn status_line(game: Game) {
   })
 }
 
-// Returns the one thing that the player most needs to know.
-fn advice(app: App) -> Run {
-  game = app.game
-  if app.phase is :over {
-    return Run {
-      text: "Squashed! You scored {game.chalk.score}.",
+fn message_for(app: App) -> Run {
+  match app.phase {
+    :title => Run { text: "" }
+    :playing => advice(app.game)
+    :paused => Run { text: "Paused", style: Style { bold: true } }
+    :over => Run {
+      text: "Squashed! You scored {app.game.chalk.score} with {app.game.chalk.gathered.with_noun("piece", "pieces")} of chalk. Your best is {app.best}.",
       style: Style { color: :red, bold: true },
     }
   }
+}
 
+// Returns the one thing that the player most needs to know.
+fn advice(game: Game) -> Run {
   if game.announced is some(next) {
     seconds = next.seconds_left(game.now)
     return Run {
@@ -127,9 +142,8 @@ fn herding_advice(game: Game) -> Str {
   }
 }
 
-fn key_help(app: App) -> Str {
-  match app.phase {
-    :playing => "arrows walk   space shove   q quit"
-    :over => "enter play again   q quit"
-  }
+table key_help(phase: Phase) -> Str {
+  :title or :playing => "arrows walk   space shove   p pause   q quit"
+  :paused            => "p resume   q quit"
+  :over              => "enter play again   q quit"
 }

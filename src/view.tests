@@ -5,7 +5,7 @@ type Player { app: App, session: ui.Session }
 
 fn Player.new(seed: u64) -> Player {
   var player = Player { app: App(seed), session: ui.Session.new((80, 24)) }
-  _ = player.screen()
+  player.press("\r")
   player
 }
 
@@ -91,6 +91,8 @@ test "after the last life the table stands still, until Enter starts a new game"
   ended_at = player.app.game.now
   player.wait(5)
   expect player.screen().contains("Squashed!") and player.app.game.now == ended_at
+  player.press(" ")
+  expect player.app.phase == :over
   player.press("\r")
   expect player.screen().contains("♥ ♥ ♥") and player.app.game.now == 0
 }
@@ -129,4 +131,35 @@ test "walking to the chalk scores it, and another piece appears" {
   expect player.screen().contains("Score 2   Next chalk +1")
   expect player.screen().contains("Touch the dotted refuge, and the next chalk is worth 2.")
   expect cells_showing(player.screen(), '[') == [player.app.game.chalk.cell]
+}
+
+test "the title gives the rules, and waits for Enter" {
+  var player = Player { app: App(1), session: ui.Session.new((80, 24)) }
+  player.wait(10)
+  expect player.screen().contains("SAFE INSIDE THE ELLIPSE") and player.app.game.now == 0
+}
+
+test "nothing moves during a pause, and keys that are pressed then are forgotten" {
+  var player = Player(1)
+  player.wait(5)
+  player.press("pd ")
+  player.wait(100)
+  expect player.screen().contains("Paused") and player.app.game.now == 5
+  player.press("p")
+  player.wait(5)
+  expect player.app.game.now == 10 and player.app.game.beetle.cell.column == 0
+  expect player.app.game.can_shove()
+}
+
+test "the best score outlasts a worse game" {
+  var player = Player(1)
+  for key in "ddddssssssss".chars {
+    player.press("{key}")
+    player.wait(2)
+  }
+
+  while player.app.phase is :playing { player.app.tick() }
+  player.press("\r")
+  while player.app.phase is :playing { player.app.tick() }
+  expect player.screen().contains("You scored 0 with 0 pieces of chalk. Your best is 1.")
 }

@@ -29,7 +29,9 @@ fn main() {
   :started(child) = exec.start(program, options) else panic("it didn't start")
   terminal = Exec.stream(child, :input) else panic("it has no terminal")
   var screen = tui.Pane.new(80, 24, 0)
-  wait_for(terminal, edit screen, "New ball in 3")
+  wait_for(terminal, edit screen, "Press Enter")
+  terminal.add("\r".bytes)
+  wait_for(terminal, edit screen, "New ball in")
   wait_for(terminal, edit screen, "Balls 1")
   terminal.add("q".bytes)
 

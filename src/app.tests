@@ -1,0 +1,83 @@
+// Whole games, played by simple bots, to check that the game rewards what it's meant to.
+import ./ball { Ball, toward }
+import ./floor { Cell, Direction, Point }
+
+// A runner only chases chalk. A shelterer visits a refuge between pieces, if there is one. A herder
+// does that too, and shoves balls up and down the middle so that the ends stay clear.
+type Plan = runner | shelterer | herder
+
+// Like a person, a bot presses about six keys a second, and overlooks some of the balls.
+const ticks_per_key = 4
+const chance_to_notice = 0.9
+
+fn distance(from: Cell, to: Cell) -> Int { from.center().distance_squared(to.center()) }
+
+fn is_herded(ball: Ball) -> Bool {
+  ball.territory.shape() is :between_ends and ball.territory.spares(Cell { column: 14, row: 0 })
+}
+
+fn goal(game: Game, plan: Plan) -> Cell {
+  if plan is :runner or game.chalk.has_sheltered { return game.chalk.cell }
+
+  here = game.beetle.cell
+  refuge = floor.cells.filter(cell => game.ground(cell) is :safe)
+  if refuge.min_by(cell => distance(here, cell)) is some(nearest) { return nearest }
+  if plan is :shelterer { return game.chalk.cell }
+  Cell { column: if here.column < 0 { -8 } else { 8 }, row: if here.row < 0 { -3 } else { 3 } }
+}
+
+fn should_shove(game: Game) -> Bool {
+  aim = game.aim() else return false
+  target = game.balls[aim.index]
+  not is_herded(target) and is_herded(Ball(target.at, toward(aim.direction)))
+}
+
+// Takes the step that gets nearest to the goal without meeting a ball that the bot has noticed.
+fn step_toward(edit game: Game, to: Cell, edit rng: random.Rng) {
+  var danger = List<Point>()
+  for ball in game.balls {
+    if rng.chance(chance_to_notice) { danger.append(ball.path(2 * ticks_per_key)) }
+  }
+
+  here = copy game.beetle.cell
+  var best = (danger.any(point => here.has(point)), distance(here, to)), choice: Direction? = none
+  for direction in Direction.all {
+    cell = here.neighbor(direction) else continue
+    cost = (danger.any(point => cell.has(point)), distance(cell, to))
+    if cost < best { (best, choice) = (cost, direction) }
+  }
+
+  if choice is some(direction) { game.walk(direction) }
+}
+
+fn play_out(seed: u64, plan: Plan) -> Game {
+  var app = App(seed), rng = random.new(seed)
+  app.play()
+  while app.phase is :playing {
+    if app.game.now % ticks_per_key == 0 {
+      if plan is :herder and should_shove(app.game) {
+        app.game.shove()
+      } else {
+        step_toward(edit app.game, goal(app.game, plan), edit rng)
+      }
+    }
+
+    app.tick()
+  }
+
+  app.game
+}
+
+fn total_score(plan: Plan) -> Int {
+  List.filled_by(30, seed => play_out(u64(seed), plan).chalk.score).sum()
+}
+
+test "sheltering beats running, and herding beats both" {
+  set_time_limit(120s)
+  expect total_score(:runner) < total_score(:shelterer) < total_score(:herder)
+}
+
+test "the same seed gives the same game, and another seed another" {
+  expect play_out(1, :herder).balls == play_out(1, :herder).balls
+  expect play_out(1, :herder).balls != play_out(2, :herder).balls
+}

@@ -102,6 +102,11 @@ fn rebound(at: Point, incoming: Velocity, caustic: Caustic) -> Velocity {
   at_angle(inward_y.atan2(inward_x) + if is_clockwise { from_normal } else { -from_normal })
 }
 
+// Returns a ball that retraces this one's path.
+pub fn Ball.reversed(self) -> Ball {
+  Ball { ..self, velocity: Velocity { x: -@velocity.x, y: -@velocity.y } }
+}
+
 // Returns where the ball will be after each of the next ticks.
 pub fn Ball.path(self, ticks: Size) -> List<Point> {
   var ball = self, points = List<Point>()

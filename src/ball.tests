@@ -93,3 +93,11 @@ test "so does a ball that's shoved along an axis, or through a focus" {
   x = each(0, 1, 30, 1414, 27_326, 27_327, 27_364, 32_999, 33_000)
   expect count_bounces(Ball(Point { x, y: 0 }, toward(each(Direction.all))), 3000) >= 30
 }
+
+test "a reversed ball goes back the way it came, around a bounce" {
+  start = Ball(Point { x: 10_000, y: 15_000 }, toward(:right))
+  var ball = start
+  for _ in 0..20 { ball = ball.rolled() }
+  expect ball.velocity != start.velocity
+  expect ball.reversed().path(21).any(point => point.distance_squared(start.at) < 400 * 400)
+}

@@ -81,10 +81,10 @@ fn Canvas.tile_at(self, point: Point) -> edit Tile {
 }
 
 // Draws a character on the felt, at a point of the table.
-pub fn Canvas.mark(edit self, point: Point, char: Char, color: Color) {
+pub fn Canvas.mark(edit self, point: Point, char: Char, color: Color, reverse: Bool = false) {
   edit tile = @tile_at(point)
   tile.char = char
-  tile.style = Style { color, background: tile.style.background, bold: true }
+  tile.style = Style { color, background: tile.style.background, bold: true, reverse }
 }
 
 // Draws one of the eight dots of a braille character, and keeps any others that it has.

@@ -21,9 +21,9 @@ table ball_color(shape: Shape) -> Color {
 }
 
 table shade_color(shape: Shape) -> Color {
-  :around_middle => :numbered(31)
-  :between_ends  => :numbered(132)
-  :whole_table   => :numbered(124)
+  :around_middle => :numbered(24)
+  :between_ends  => :numbered(53)
+  :whole_table   => :numbered(52)
 }
 
 table arrow(direction: Direction) -> Char {
@@ -35,7 +35,8 @@ table arrow(direction: Direction) -> Char {
 
 const plain_felt = Felt { background: :numbered(22) }
 const safe_felt = Felt { background: :numbered(29), color: :numbered(121), pattern: ['·', ' '] }
-const closing_felt = Felt { background: :numbered(58), color: :numbered(178), pattern: ['×', ' '] }
+const closing_felt = Felt { background: :numbered(58), color: :numbered(136), pattern: ['×', ' '] }
+const warning_color = Color.numbered(226)
 const chalk_style = Style { color: :numbered(27), background: :numbered(231), bold: true }
 
 const tail_ticks = 6
@@ -65,11 +66,15 @@ fn felt_of(game: Game, cell: Cell) -> Felt {
     :safe => safe_felt
     :closing => closing_felt
     :exposed => if game.shaded() is some(territory) and not territory.spares(cell) {
-      Felt { ..plain_felt, color: shade_color(territory.shape()), pattern: ['▒', '▒'] }
+      shaded_felt(territory.shape())
     } else {
       plain_felt
     }
   }
+}
+
+fn shaded_felt(shape: Shape) -> Felt {
+  Felt { background: shade_color(shape), color: :numbered(242), pattern: ['░', '░'] }
 }
 
 fn draw_reach(edit picture: Canvas, center: Point) {
@@ -90,17 +95,15 @@ fn draw_aim(edit picture: Canvas, ball: Ball, direction: Direction) {
 // Counts the seconds down where the ball will enter, and dots the start of its path.
 fn draw_announcement(edit picture: Canvas, next: Announcement, now: Int) {
   for at, point in next.ball.path(preview_ticks) {
-    if at % 3 == now / 3 % 3 { picture.dot(point, :numbered(226)) }
+    if at % 3 == now / 3 % 3 { picture.dot(point, warning_color) }
   }
 
-  picture.mark(next.ball.at, Char(u8('0' + next.seconds_left(now))), :numbered(226))
+  picture.mark(next.ball.at, Char(u8('0' + next.seconds_left(now))), warning_color, reverse: true)
 }
 
 fn draw_tail(edit picture: Canvas, ball: Ball) {
-  for back in 1..=tail_ticks {
-    point = ball.at.moved(-back * ball.velocity.x, -back * ball.velocity.y) else return
-    picture.dot(point, ball_color(ball.territory.shape()))
-  }
+  color = ball_color(ball.territory.shape())
+  for point in ball.reversed().path(tail_ticks) { picture.dot(point, color) }
 }
 
 fn draw_beetle(edit picture: Canvas, game: Game) {

@@ -90,7 +90,7 @@ fn status_line(game: Game) {
     ui.label("Score {game.chalk.score}", style: Style { bold: true })
     ui.label("Next chalk +{game.chalk.worth(game.balls.size)}")
     ui.label("Balls {game.balls.size}")
-    ui.label("Refuge {refuge_size(game)}")
+    ui.label("Safe cells {refuge_size(game)}")
     ui.spacer()
     hearts = "♥ ".repeat(game.lives) + "♡ ".repeat(starting_lives - game.lives)
     ui.label(hearts, style: Style { color: :red })

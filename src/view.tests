@@ -110,12 +110,12 @@ test "an arrow shows the aim, and Space shoves and briefly shades just the new t
   expect ball.velocity.x == 0 and ball.velocity.y < 0
 
   // Only the ball, its tail, the chalk and the beetle are drawn over the shading.
-  shaded = cells_showing(player.screen(), '▒')
+  shaded = cells_showing(player.screen(), '░')
   expect not shaded.any(cell => ball.territory.spares(cell))
   expect floor.cells.count(cell => not ball.territory.spares(cell)) - shaded.size <= 5
 
   player.wait(30)
-  expect not player.screen().contains("▒")
+  expect not player.screen().contains("░")
 }
 
 test "walking to the chalk scores it, and another piece appears" {

@@ -31,6 +31,7 @@ pub fn show(edit app: App) {
       handle_events(edit app)
       centered(() => draw(app))
     } else {
+      if ui.after("too small", 0s) { app.pause() }
       ui.text(
         "The table needs a window of {canvas.columns} by {needed_rows}. Enlarge it, or press q to quit."
       )

@@ -73,14 +73,15 @@ test "no ball visits a cell that the screen shows as safe, even one that's yet t
   expect seen > 200
 }
 
-test "the game stands still while the window is too small" {
+test "a window that's too small pauses the game" {
   var player = Player(1)
   player.session.resize(each((73, 24), (80, 23)))
   expect player.screen().contains("needs a window of 74 by 24")
   player.wait(10)
   expect player.app.game.now == 0
   player.session.resize((74, 24))
-  expect player.screen().contains("Balls 0")
+  expect player.screen().contains("Paused")
+  player.press("p")
   player.wait(10)
   expect player.app.game.now == 10
 }

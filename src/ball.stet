@@ -49,7 +49,7 @@ pub fn Ball.rolled(self) -> Ball {
   claim result.territory == @territory
 
   // Unless the cushion is in the way, it goes straight on.
-  claim if @ahead(speed).is_on_table() {
+  claim if (Point { x: @at.x + @velocity.x, y: @at.y + @velocity.y }).is_on_table() {
     result.velocity == @velocity
       and result.at.x == @at.x + @velocity.x
       and result.at.y == @at.y + @velocity.y

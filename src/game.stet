@@ -183,6 +183,13 @@ pub fn Game.tick(edit self) {
   // A beetle that's on a cell that was shown as safe comes to no harm.
   claim if (old self).ground(@beetle.cell) is :safe { @lives == old @lives }
 
+  // No ball is on a cell that was shown as safe, even one that has only just entered.
+  claim every cell: Cell {
+    if (old self).ground(cell) is :safe {
+      every ball in @balls { not cell.has(ball.at) }
+    }
+  }
+
   // Only a ball in the beetle's own cell takes a life, and it takes just one.
   claim @lives == old @lives
     or (@lives == old @lives - 1 and (touches(old @balls, @beetle) or touches(@balls, @beetle)))

@@ -1,4 +1,5 @@
 // A Session runs the view with no terminal.
+import random
 import ./floor { Cell }
 
 type Player { app: App, session: ui.Session }
@@ -163,4 +164,24 @@ test "the best score outlasts a worse game" {
   player.press("\r")
   while player.app.phase is :playing { player.app.tick() }
   expect player.screen().contains("You scored 0 with 0 pieces of chalk. Your best is 1.")
+}
+
+test "long games of random keys can always be drawn, and never lose a life on a dotted cell" {
+  var rng = random.new(each(0..4)), player = Player(rng.next())
+  for _ in 0..200 {
+    (shown, lives) = (cells_showing(player.screen(), '·'), player.app.game.lives)
+    key = rng.choice(["w", "a", "s", "d", " ", "\r"]) else panic("there are keys")
+    player.press(key)
+    player.wait(1)
+    if shown.has(player.app.game.beetle.cell) { expect player.app.game.lives >= lives }
+
+    // Hold the key for a while, without the cost of drawing each tick.
+    for _ in 0..rng.below(40) {
+      if Direction.all.first_where(way => walking_keys(way).has(:char(Char(key[0])))) is some(way) {
+        player.app.game.walk(way)
+      }
+
+      player.app.tick()
+    }
+  }
 }

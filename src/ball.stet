@@ -64,6 +64,8 @@ pub fn Ball.rolled(self) -> Ball {
   at = @contact()
   velocity = rebound(at, @velocity, @caustic)
   if not @territory.holds_line(at, velocity) { panic("a territory's slack covers any rounding") }
+
+  // That check is all that the proof needs to know of the floating-point bounce.
   proof covers_its_line(@territory, at, velocity)
   Ball { ..self, at, velocity }
 }

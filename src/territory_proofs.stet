@@ -34,37 +34,15 @@ proof fn line_misses_conic(x: Int, y: Int, u: Int, v: Int, a2: Int, b2: Int) {
   spec weight = x * x * b2 + y * y * a2
   spec rest = b2 * x * u + a2 * y * v
 
-  square_sign(momentum)
-  square_sign(rest)
-  if b2 > 0 { sum_of_squares_is_positive(u, v, a2, b2) }
-
   // This is Lagrange's identity, as in the proof of the Cauchy-Schwarz inequality.
   prove weight * reach == a2 * b2 * (momentum * momentum) + rest * rest
-  prove if b2 > 0 { a2 * b2 > 0 } else { a2 * b2 < 0 }
   divide_out(weight, a2 * b2, reach, momentum * momentum)
-}
-
-proof fn square_sign(n: Int) {
-  claim n * n >= 0
-  claim if n != 0 { n * n > 0 }
-}
-
-proof fn sum_of_squares_is_positive(u: Int, v: Int, a2: Int, b2: Int) {
-  require a2 > 0, b2 > 0, u != 0 or v != 0
-  claim a2 * v * v + b2 * u * u > 0
-
-  square_sign(u)
-  square_sign(v)
-  mul_monotonic(1, a2, v * v)
-  mul_monotonic(1, b2, u * u)
 }
 
 proof fn divide_out(weight: Int, limit: Int, reach: Int, square: Int) {
   require reach > 0, weight * reach >= limit * square
   require if limit > 0 { square > reach } else { square < reach }
   claim weight >= limit
-
-  prove limit * square >= limit * reach
 }
 
 // No point of a cell weighs more than the one that `Territory.spares` tests.
@@ -73,8 +51,4 @@ proof fn weighs_less(x: Int, y: Int, worst_x: Int, worst_y: Int, a2: Int, b2: In
   claim if a2 > 0 and y.abs() <= worst_y and is_x_better {
     x * x * b2 + y * y * a2 <= worst_x * worst_x * b2 + worst_y * worst_y * a2
   }
-
-  product_grows(y.abs(), y.abs(), worst_y, worst_y)
-  product_grows(x.abs(), x.abs(), worst_x, worst_x)
-  product_grows(worst_x, worst_x, x.abs(), x.abs())
 }

@@ -1,6 +1,8 @@
 // A ball, which rolls in a straight line and bounces off the cushion.
 import ./floor { Direction, Point, half_length, half_width }
-import ./territory { Caustic, Territory, Velocity, caustic_of, covers_its_line }
+import ./territory { Caustic, Territory, Velocity, caustic_of, covers_its_line, keeps_its_line }
+
+part ball_proofs
 
 // The distance that a ball rolls in a tick.
 pub const speed = 700
@@ -17,19 +19,25 @@ pub type Ball {
   caustic: Caustic,
 }
   claim @at.is_on_table()
+  claim is_rolling_speed(@velocity)
   claim @territory.holds_line(@at, @velocity)
 
   // A ball is always in its territory.
   claim @territory.covers(@at.x, @at.y)
 
 pub fn Ball.new(at: Point, velocity: Velocity) -> Ball {
-  require at.is_on_table()
+  require at.is_on_table(), is_rolling_speed(velocity)
   claim result.at == at and result.velocity == velocity
 
   caustic = min(caustic_of(at, velocity), widest_caustic)
   region = Territory.of_caustic(caustic)
   proof covers_its_line(region, at, velocity)
   Ball { at, velocity, caustic, territory: region }
+}
+
+// Every ball has the same speed, give or take the rounding of its velocity.
+fn is_rolling_speed(velocity: Velocity) -> Bool {
+  (speed - 1) * (speed - 1) < velocity.speed_squared() < (speed + 1) * (speed + 1)
 }
 
 // Returns a ball's velocity along an axis.
@@ -48,15 +56,18 @@ pub fn nearest(length: F64) -> Int { length.round().to_int() else panic("a lengt
 pub fn Ball.rolled(self) -> Ball {
   claim result.territory == @territory
 
-  // Unless the cushion is in the way, it goes straight on.
+  // It goes straight on, unless the cushion is in the way. Then it gets as far as the cushion.
   claim if (Point { x: @at.x + @velocity.x, y: @at.y + @velocity.y }).is_on_table() {
     result.velocity == @velocity
       and result.at.x == @at.x + @velocity.x
       and result.at.y == @at.y + @velocity.y
+  } else {
+    result.at.touches_cushion() and @passes(result.at)
   }
 
   next = @ahead(speed)
   if next.is_on_table() {
+    proof keeps_its_line(@at, next, @velocity)
     proof covers_its_line(@territory, next, @velocity)
     return Ball { ..self, at: next }
   }
@@ -64,28 +75,45 @@ pub fn Ball.rolled(self) -> Ball {
   at = @contact()
   velocity = rebound(at, @velocity, @caustic)
   if not @territory.holds_line(at, velocity) { panic("a territory's slack covers any rounding") }
+  if not is_rolling_speed(velocity) { panic("rounding changes a speed by less than 1") }
 
-  // That check is all that the proof needs to know of the floating-point bounce.
+  // Those checks are all that the proof needs to know of the floating-point bounce.
   proof covers_its_line(@territory, at, velocity)
   Ball { ..self, at, velocity }
+}
+
+// Says that the point is on the ball's own line, to within a unit along each axis, and is neither
+// behind the ball nor more than one tick's roll ahead.
+spec fn Ball.passes(self, point: Point) -> Bool {
+  (x, y) = (point.x - @at.x, point.y - @at.y)
+  (x * @velocity.y - y * @velocity.x).abs() <= @velocity.x.abs() + @velocity.y.abs()
+    and min(@velocity.x, 0) <= x <= max(@velocity.x, 0)
+    and min(@velocity.y, 0) <= y <= max(@velocity.y, 0)
 }
 
 // Returns the point that's this far along the ball's line.
 fn Ball.ahead(self, distance: Int) -> Point {
   require 0 <= distance <= speed
+  claim @passes(result)
 
+  proof stays_on_line(@velocity.x, @velocity.y, distance)
   Point { x: @at.x + @velocity.x * distance / speed, y: @at.y + @velocity.y * distance / speed }
 }
 
 // Returns where the ball meets the cushion during this tick. It ends the tick there.
 fn Ball.contact(self) -> Point {
-  claim result.is_on_table()
+  proved require not @ahead(speed).is_on_table()
+  claim result.touches_cushion() and @passes(result)
 
   for distance in reverse 1..speed {
+    invariant not @ahead(distance).is_on_table()
+
     point = @ahead(distance)
+    proof stops_at_cushion(self, distance)
     if point.is_on_table() { return point }
   }
 
+  proof stops_at_cushion(self, 0)
   @at
 }
 

@@ -27,6 +27,12 @@ test "a ball that's sent across the middle comes straight back" {
   expect path[25..] == [18_200, 18_500, 17_800].map(y => Point { x: 0, y })
 }
 
+test "a ball that bounces ends its tick where its own line meets the cushion" {
+  // This line crosses the ellipse at (19_800, 14_800), half of a tick's roll on.
+  ball = Ball(Point { x: 19_590, y: 14_520 }, Velocity { x: 420, y: 560 }).rolled()
+  expect ball.at == Point { x: 19_800, y: 14_800 }
+}
+
 test "a ball that leaves one focus passes through the other" {
   ball = Ball(Point { x: -27_327, y: 0 }, at_angle(each(0.4, 1.0, 2.0, -1.5)))
   other = Point { x: 27_327, y: 0 }

@@ -19,6 +19,12 @@ pub proof fn covers_its_line(territory: Territory, at: Point, velocity: Velocity
   }
 }
 
+// A ball that goes straight on stays on the same line.
+pub proof fn keeps_its_line(at: Point, next: Point, velocity: Velocity) {
+  require next.x == at.x + velocity.x, next.y == at.y + velocity.y
+  claim scaled_caustic(next, velocity) == scaled_caustic(at, velocity)
+}
+
 proof fn line_misses_conic(x: Int, y: Int, u: Int, v: Int, a2: Int, b2: Int) {
   require a2 > 0, b2 != 0, u != 0 or v != 0
   require if b2 > 0 {

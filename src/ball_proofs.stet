@@ -1,0 +1,50 @@
+// The algebra behind the claims about balls.
+part of ball
+
+// Rounding each axis of a step leaves it close to the line.
+proof fn stays_on_line(u: Int, v: Int, distance: Int) {
+  spec (x, y) = (u * distance / speed, v * distance / speed)
+  claim (x * v - y * u).abs() <= u.abs() + v.abs()
+
+  spec lost_x = u * distance - x * speed
+  spec lost_y = v * distance - y * speed
+  prove (x * v - y * u) * speed == lost_y * u - lost_x * v
+  product_within(lost_y, u, speed)
+  product_within(lost_x, v, speed)
+}
+
+proof fn product_within(small: Int, n: Int, limit: Int) {
+  require small.abs() <= limit
+  claim (small * n).abs() <= limit * n.abs()
+}
+
+// One more unit of distance moves a ball by at most a unit along each axis.
+proof fn creeps(stride: Int, distance: Int) {
+  require stride.abs() <= speed, 0 <= distance
+  claim (stride * (distance + 1) / speed - stride * distance / speed).abs() <= 1
+}
+
+proof fn square_grows(n: Int, limit: Int) {
+  require n.abs() <= limit
+  claim n * n <= limit * limit
+}
+
+proof fn root_grows(n: Int, limit: Int) {
+  require limit >= 0, n * n < limit * limit
+  claim n.abs() < limit
+}
+
+// The last point of a ball's line that's on the table touches the cushion.
+proof fn stops_at_cushion(ball: Ball, distance: Int) {
+  require 0 <= distance < speed
+
+  spec (last, next) = (ball.ahead(distance), ball.ahead(distance + 1))
+  claim if last.is_on_table() and not next.is_on_table() { last.touches_cushion() }
+
+  root_grows(ball.velocity.x, speed + 1)
+  root_grows(ball.velocity.y, speed + 1)
+  creeps(ball.velocity.x, distance)
+  creeps(ball.velocity.y, distance)
+  square_grows(next.x, last.x.abs() + 1)
+  square_grows(next.y, last.y.abs() + 1)
+}

@@ -2,7 +2,7 @@
 import ./floor { Direction, Point, half_length, half_width }
 import ./territory { Caustic, Territory, Velocity, caustic_of, covers_its_line, keeps_its_line }
 
-part ball_proofs
+part bounce, ball_proofs
 
 // The distance that a ball rolls in a tick.
 pub const speed = 700
@@ -77,7 +77,7 @@ pub fn Ball.rolled(self) -> Ball {
   if not @territory.holds_line(at, velocity) { panic("a territory's slack covers any rounding") }
   if not is_rolling_speed(velocity) { panic("rounding changes a speed by less than 1") }
 
-  // Those checks are all that the proof needs to know of the floating-point bounce.
+  // Those checks are all that the proof needs to know of the bounce.
   proof covers_its_line(@territory, at, velocity)
   Ball { ..self, at, velocity }
 }
@@ -115,21 +115,6 @@ fn Ball.contact(self) -> Point {
 
   proof stops_at_cushion(self, 0)
   @at
-}
-
-// Returns the velocity that leaves the cushion at `at`, along a tangent to the caustic. That's the
-// mirror image of `incoming`, but without the error that `incoming` has from its own rounding.
-fn rebound(at: Point, incoming: Velocity, caustic: Caustic) -> Velocity {
-  (a, b) = (F64(half_length), F64(half_width))
-  (inward_x, inward_y) = (-F64(at.x) / (a * a), -F64(at.y) / (b * b))
-
-  // Joachimsthal's invariant: a unit velocity's dot product with that normal is the same at every
-  // bounce. If the ball meets the cushion head on, rounding can put the cosine just over 1.
-  invariant_product = (b * b - F64(caustic)).sqrt() / (a * b)
-  from_normal = min(invariant_product / inward_x.hypot(inward_y), 1.0).acos()
-
-  is_clockwise = inward_x * F64(incoming.y) - inward_y * F64(incoming.x) > 0.0
-  at_angle(inward_y.atan2(inward_x) + if is_clockwise { from_normal } else { -from_normal })
 }
 
 // Returns a ball that retraces this one's path.

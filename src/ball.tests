@@ -69,6 +69,30 @@ test "a ball turns only at the cushion, and as off a mirror" {
   }
 }
 
+// A bounce by trigonometry, as the velocity before it's rounded.
+fn plain_rebound(at: Point, incoming: Velocity, caustic: Caustic) -> (F64, F64) {
+  (a, b) = (33_000.0, 18_500.0)
+  (x, y) = (-F64(at.x) / (a * a), -F64(at.y) / (b * b))
+  from_normal = min((b * b - F64(caustic)).sqrt() / (a * b) / x.hypot(y), 1.0).acos()
+  is_clockwise = x * F64(incoming.y) - y * F64(incoming.x) > 0.0
+  angle = y.atan2(x) + if is_clockwise { from_normal } else { -from_normal }
+  (700.0 * angle.cos(), 700.0 * angle.sin())
+}
+
+test "a bounce is the whole velocity that's nearest to the one from trigonometry" {
+  var rng = random.new(each(0..100))
+  var ball = random_ball(edit rng)
+  for _ in 0..2000 {
+    next = ball.rolled()
+    if not ball.ahead(speed).is_on_table() {
+      (x, y) = plain_rebound(next.at, ball.velocity, ball.caustic)
+      expect (F64(next.velocity.x) - x).abs() < 0.5001 and (F64(next.velocity.y) - y).abs() < 0.5001
+    }
+
+    ball = next
+  }
+}
+
 test "after an hour of play, a ball is still clear of the cells that it spared" {
   var rng = random.new(each(0..8))
   ball = random_ball(edit rng)

@@ -1,8 +1,8 @@
 // A ball, which rolls in a straight line and bounces off the cushion.
-import ./floor { Direction, Point, half_length, half_width }
-import ./territory { Caustic, Territory, Velocity, caustic_of, covers_its_line, keeps_its_line }
+import ./floor { Direction, Point, focus_squared, half_length, half_width }
+import ./territory { Caustic, Territory, Velocity, caustic_of, slack }
 
-part bounce, ball_proofs
+part bounce, ball_proofs, bounce_proofs, course_proofs
 
 // The distance that a ball rolls in a tick.
 pub const speed = 700
@@ -20,19 +20,21 @@ pub type Ball {
 }
   claim @at.is_on_table()
   claim is_rolling_speed(@velocity)
-  claim @territory.holds_line(@at, @velocity)
+  claim @caustic <= widest_caustic and @territory == Territory.of_caustic(@caustic)
+  claim is_on_course(@at, @velocity, @caustic)
 
   // A ball is always in its territory.
   claim @territory.covers(@at.x, @at.y)
 
 pub fn Ball.new(at: Point, velocity: Velocity) -> Ball {
   require at.is_on_table(), is_rolling_speed(velocity)
+  claim never panics
   claim result.at == at and result.velocity == velocity
 
   caustic = min(caustic_of(at, velocity), widest_caustic)
-  region = Territory.of_caustic(caustic)
-  proof covers_its_line(region, at, velocity)
-  Ball { at, velocity, caustic, territory: region }
+  proof small_drift_lands_well(at, velocity, caustic)
+  proof course_is_covered(at, velocity, caustic)
+  Ball { at, velocity, caustic, territory: Territory.of_caustic(caustic) }
 }
 
 // Every ball has the same speed, give or take the rounding of its velocity.
@@ -54,6 +56,7 @@ pub fn nearest(length: F64) -> Int { length.round().to_int() else panic("a lengt
 
 // Returns the ball one tick later. It depends on nothing but the ball, so nothing else can turn it.
 pub fn Ball.rolled(self) -> Ball {
+  claim never panics
   claim result.territory == @territory
 
   // It goes straight on, unless the cushion is in the way. Then it gets as far as the cushion.
@@ -67,18 +70,15 @@ pub fn Ball.rolled(self) -> Ball {
 
   next = @ahead(speed)
   if next.is_on_table() {
-    proof keeps_its_line(@at, next, @velocity)
-    proof covers_its_line(@territory, next, @velocity)
+    proof rolls_on_course(@at, next, @velocity, @caustic)
+    proof course_is_covered(next, @velocity, @caustic)
     return Ball { ..self, at: next }
   }
 
   at = @contact()
+  proof lands_heading_out(self, at)
   velocity = rebound(at, @velocity, @caustic)
-  if not @territory.holds_line(at, velocity) { panic("a territory's slack covers any rounding") }
-  if not is_rolling_speed(velocity) { panic("rounding changes a speed by less than 1") }
-
-  // Those checks are all that the proof needs to know of the bounce.
-  proof covers_its_line(@territory, at, velocity)
+  proof course_is_covered(at, velocity, @caustic)
   Ball { ..self, at, velocity }
 }
 
@@ -119,7 +119,9 @@ fn Ball.contact(self) -> Point {
 
 // Returns a ball that retraces this one's path.
 pub fn Ball.reversed(self) -> Ball {
-  Ball { ..self, velocity: Velocity { x: -@velocity.x, y: -@velocity.y } }
+  claim never panics
+
+  Ball(@at, Velocity { x: -@velocity.x, y: -@velocity.y })
 }
 
 // Returns where the ball will be after each of the next ticks.

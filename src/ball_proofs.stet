@@ -34,6 +34,31 @@ proof fn root_grows(n: Int, limit: Int) {
   claim n.abs() < limit
 }
 
+// The square of a dot product and the square of a cross product add up to both lengths' squares.
+proof fn lagrange(a: Int, b: Int, c: Int, d: Int) {
+  claim (a * c + b * d) * (a * c + b * d) + (a * d - b * c) * (a * d - b * c)
+    == (a * a + b * b) * (c * c + d * d)
+}
+
+// The Cauchy-Schwarz inequality, from bounds on the squares of two vectors' lengths.
+proof fn products_within(a: Int, b: Int, c: Int, d: Int, first: Int, second: Int, limit: Int) {
+  require a * a + b * b <= first, c * c + d * d <= second
+  require limit >= 0, first * second < limit * limit
+  claim (a * c + b * d).abs() < limit and (a * d - b * c).abs() < limit
+
+  lagrange(a, b, c, d)
+  product_grows(a * a + b * b, c * c + d * d, first, second)
+  legs_within(a * c + b * d, a * d - b * c, limit)
+}
+
+proof fn legs_within(a: Int, b: Int, limit: Int) {
+  require limit >= 0, a * a + b * b < limit * limit
+  claim a.abs() < limit and b.abs() < limit
+
+  root_grows(a, limit)
+  root_grows(b, limit)
+}
+
 // The last point of a ball's line that's on the table touches the cushion.
 proof fn stops_at_cushion(ball: Ball, distance: Int) {
   require 0 <= distance < speed

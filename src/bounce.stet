@@ -9,29 +9,71 @@ const short_axis = half_width / axis_unit
 const invariant_scale = long_axis * long_axis * short_axis * short_axis
 
 // Points straight in from the cushion. Its length depends on the place.
-data Normal { x: Int, y: Int }
+data Normal { x: NormalX, y: NormalY }
+type NormalX = Int where -55_000_000 <= it <= 55_000_000
+type NormalY = Int where -109_000_000 <= it <= 109_000_000
 
 fn normal_at(at: Point) -> Normal {
   Normal { x: -at.x * short_axis * short_axis, y: -at.y * long_axis * long_axis }
 }
 
-// Returns the velocity that leaves the cushion at `at`, along a tangent to the caustic. That's the
-// mirror image of `incoming`, but without the error that `incoming` has from its own rounding.
-fn rebound(at: Point, incoming: Velocity, caustic: Caustic) -> Velocity {
-  Normal { x, y } = normal_at(at)
-  normal_squared = x * x + y * y
+fn Normal.squared(self) -> Int { @x * @x + @y * @y }
 
-  // Joachimsthal's invariant: a unit velocity's dot product with the normal is the same at every
-  // bounce. If the ball meets the cushion head on, rounding can put that just out of reach.
-  inward_squared = min(invariant_scale * (half_width * half_width - caustic), normal_squared)
-  inward = inward_squared.isqrt()
-  is_clockwise = x * incoming.y - y * incoming.x > 0
-  along = (normal_squared - inward_squared).isqrt() * if is_clockwise { 1 } else { -1 }
+// The part of a velocity that's along the normal, times the normal's length.
+spec fn Normal.inward(self, velocity: Velocity) -> Int { @x * velocity.x + @y * velocity.y }
 
-  Velocity {
-    x: nearest_quotient(speed * (inward * x - along * y), normal_squared),
-    y: nearest_quotient(speed * (inward * y + along * x), normal_squared),
-  }
+// The same for the part that's along the cushion.
+fn Normal.along(self, velocity: Velocity) -> Int { @x * velocity.y - @y * velocity.x }
+
+// Says that a velocity is along the normal, but for its rounding.
+spec fn is_head_on(normal: Normal, velocity: Velocity) -> Bool {
+  2 * normal.along(velocity) * normal.along(velocity) <= normal.squared()
 }
 
-fn nearest_quotient(n: Int, divisor: Int) -> Int { (n + divisor / 2).floor_div(divisor) }
+// The squared sine of a velocity's angle to the cushion, times `squared`.
+spec fn Normal.steepness(self, velocity: Velocity) -> Int {
+  @inward(velocity) * @inward(velocity) / velocity.speed_squared()
+}
+
+// Returns the velocity that leaves the cushion at `at`. That's the mirror image of `incoming`, but
+// without the error that `incoming` has from its own rounding.
+fn rebound(at: Point, incoming: Velocity, caustic: Caustic) -> Velocity {
+  proved require at.touches_cushion() and caustic <= widest_caustic
+  proved require caustic >= -slack or is_near_corner(at, caustic)
+  claim is_rolling_speed(result) and is_on_course(at, result, caustic)
+
+  proof is_barely_inset(at)
+  normal = normal_at(at)
+  velocity = with_steepness(normal, steepness_for(normal, caustic), normal.along(incoming) > 0)
+  proof bounces_on_course(at, velocity, caustic)
+  velocity
+}
+
+// Returns the steepness of a tangent to the caustic. By Joachimsthal's invariant it's the same at
+// every bounce. If the ball meets the cushion head on, rounding can put that just out of reach.
+fn steepness_for(normal: Normal, caustic: Caustic) -> Int {
+  min(invariant_scale * (half_width * half_width - caustic), normal.squared())
+}
+
+// Returns the velocity that leaves the cushion that steeply, to one side of the normal.
+fn with_steepness(normal: Normal, steepness: Int, is_clockwise: Bool) -> Velocity {
+  proved require least_normal <= normal.squared() <= most_normal
+  proved require least_steepness <= steepness <= normal.squared()
+  claim is_rolling_speed(result) and normal.inward(result) > 0
+  claim if steepness == normal.squared() { is_head_on(normal, result) }
+  claim 950 * (normal.steepness(result) - steepness).abs() <= normal.squared()
+
+  inward = steepness.isqrt()
+  along = (normal.squared() - steepness).isqrt() * if is_clockwise { 1 } else { -1 }
+  x = nearest_quotient(speed * (inward * normal.x - along * normal.y), normal.squared())
+  y = nearest_quotient(speed * (inward * normal.y + along * normal.x), normal.squared())
+  proof aims_true(normal.x, normal.y, steepness, inward, along, x, y)
+  Velocity { x, y }
+}
+
+fn nearest_quotient(n: Int, divisor: Int) -> Int {
+  require divisor > 0
+  claim (2 * (result * divisor - n)).abs() <= divisor
+
+  (n + divisor / 2).floor_div(divisor)
+}

@@ -24,9 +24,9 @@ pub data Territory { edge: Caustic } where edge > -focus_squared
 
 pub type Shape = around_middle | between_ends | whole_table
 
-// Rounding a bounce to whole numbers moves a line's k by up to about 1,200,000. A territory is made
+// Rounding a bounce to whole numbers moves a line's k by less than 1,400,000. A territory is made
 // wider than its caustic by this much, which is typically a twentieth of a cell, to allow for that.
-const slack = 2_000_000
+pub const slack = 2_000_000
 
 pub fn Territory.of_caustic(caustic: Caustic) -> Territory {
   Territory { edge: if caustic.abs() <= slack { 0 } else { caustic - caustic.sign() * slack } }
@@ -76,7 +76,9 @@ pub fn Territory.holds_line(self, at: Point, velocity: Velocity) -> Bool {
 // Returns the caustic of the line through `at`, rounded toward 0.
 pub fn caustic_of(at: Point, velocity: Velocity) -> Caustic {
   require at.is_on_table()
+  claim never panics
 
+  proof has_caustic(at, velocity)
   scaled_caustic(at, velocity) / velocity.speed_squared()
 }
 

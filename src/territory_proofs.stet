@@ -19,6 +19,51 @@ pub proof fn covers_its_line(territory: Territory, at: Point, velocity: Velocity
   }
 }
 
+// Every line that crosses the table has a k that fits a Caustic.
+proof fn has_caustic(at: Point, velocity: Velocity) {
+  require at.is_on_table()
+
+  spec (scaled, square) = (scaled_caustic(at, velocity), velocity.speed_squared())
+  claim square > 0 and -focus_squared <= scaled / square <= half_width * half_width
+
+  line_meets_table(at.x, at.y, velocity.x, velocity.y)
+  quotient_within(scaled, square, -focus_squared, half_width * half_width)
+}
+
+proof fn line_meets_table(x: Int, y: Int, u: Int, v: Int) {
+  spec (a2, b2) = (focus_squared + half_width * half_width, half_width * half_width)
+
+  require x * x * b2 + y * y * a2 <= a2 * b2
+
+  claim (x * v - y * u) * (x * v - y * u) <= a2 * v * v + b2 * u * u
+
+  spec reach = a2 * v * v + b2 * u * u
+  spec weight = x * x * b2 + y * y * a2
+  spec rest = b2 * x * u + a2 * y * v
+  prove weight * reach == a2 * b2 * ((x * v - y * u) * (x * v - y * u)) + rest * rest
+  mul_monotonic(weight, a2 * b2, reach)
+}
+
+pub proof fn quotient_within(n: Int, divisor: Int, low: Int, high: Int) {
+  require divisor > 0, low * divisor <= n <= high * divisor
+  claim low <= n / divisor <= high
+}
+
+// A territory holds every line that's within the slack of the caustic that it was made from.
+pub proof fn slack_is_enough(caustic: Caustic, at: Point, velocity: Velocity) {
+  require at.is_on_table()
+
+  spec drift = caustic_of(at, velocity) - caustic
+
+  require (caustic <= slack or drift > -slack) and (caustic >= -slack or drift < slack)
+
+  claim Territory.of_caustic(caustic).holds_line(at, velocity)
+
+  spec (scaled, square) = (scaled_caustic(at, velocity), velocity.speed_squared())
+  has_caustic(at, velocity)
+  scaling_keeps_order(scaled / square, Territory.of_caustic(caustic).edge, square)
+}
+
 // A ball that goes straight on stays on the same line.
 pub proof fn keeps_its_line(at: Point, next: Point, velocity: Velocity) {
   require next.x == at.x + velocity.x, next.y == at.y + velocity.y

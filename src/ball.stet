@@ -59,13 +59,16 @@ pub fn Ball.rolled(self) -> Ball {
   claim never panics
   claim result.territory == @territory
 
-  // It goes straight on, unless the cushion is in the way. Then it gets as far as the cushion.
+  // It goes straight on, unless the cushion is in the way. Then it gets as far as the cushion, and
+  // bounces as off a mirror.
   claim if (Point { x: @at.x + @velocity.x, y: @at.y + @velocity.y }).is_on_table() {
     result.velocity == @velocity
       and result.at.x == @at.x + @velocity.x
       and result.at.y == @at.y + @velocity.y
   } else {
-    result.at.touches_cushion() and @passes(result.at)
+    result.at.touches_cushion()
+      and @passes(result.at)
+      and is_mirrored(result.at, @velocity, result.velocity)
   }
 
   next = @ahead(speed)
@@ -77,6 +80,7 @@ pub fn Ball.rolled(self) -> Ball {
 
   at = @contact()
   proof lands_heading_out(self, at)
+  proof lands_near_its_line(@at, @velocity, at)
   velocity = rebound(at, @velocity, @caustic)
   proof course_is_covered(at, velocity, @caustic)
   Ball { ..self, at, velocity }

@@ -44,10 +44,11 @@ fn degrees_between(a: (F64, F64), b: (F64, F64)) -> F64 {
   (a.0 * b.1 - a.1 * b.0).atan2(a.0 * b.0 + a.1 * b.1).abs().to_degrees()
 }
 
-test "a ball turns only at the cushion, and as off a mirror" {
-  var rng = random.new(each(0..200))
-  var ball = random_ball(edit rng)
-  for _ in 0..2000 {
+// Rolls the ball, and holds each bounce to the bounds in NOTES.md, which are tighter than the
+// claim.
+fn expect_mirrored(start: Ball, ticks: Int) {
+  var ball = start
+  for _ in 0..ticks {
     next = ball.rolled()
     if next.velocity != ball.velocity {
       (x, y) = (F64(next.at.x) / 33_000.0, F64(next.at.y) / 18_500.0)
@@ -66,6 +67,20 @@ test "a ball turns only at the cushion, and as off a mirror" {
     }
 
     ball = next
+  }
+}
+
+test "a ball turns only at the cushion, and as off a mirror" {
+  var rng = random.new(each(0..200))
+  expect_mirrored(random_ball(edit rng), 2000)
+}
+
+test "so does one that meets the cushion head on, or sets off along it" {
+  turn = each(0.0, tau / 2.0, tau / 4.0, -tau / 4.0)
+  for step in 0..720 {
+    (x, y) = ((F64(step) * tau / 720.0).cos(), (F64(step) * tau / 720.0).sin())
+    at = Point { x: nearest(32_998.0 * x), y: nearest(18_499.0 * y) }
+    expect_mirrored(Ball(at, at_angle((y / 18_500.0).atan2(x / 33_000.0) + turn)), 300)
   }
 }
 
@@ -105,7 +120,7 @@ test "after an hour of play, a ball is still clear of the cells that it spared" 
   }
 }
 
-test "any ball keeps bouncing, and passes the check at each bounce" {
+test "any ball keeps bouncing, and never sticks to the cushion" {
   var rng = random.new(each(0..10))
   for _ in 0..200 { expect count_bounces(random_ball(edit rng), 500) >= 5 }
 }

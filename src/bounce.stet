@@ -35,17 +35,33 @@ spec fn Normal.steepness(self, velocity: Velocity) -> Int {
   @inward(velocity) * @inward(velocity) / velocity.speed_squared()
 }
 
+// Says that a ball leaves the cushion as steeply as it came, and goes on the same way along it. The
+// squared sines of the two angles are within 0.01, which is 0.6 degrees at 45 and under 6 at worst.
+spec fn is_mirrored(at: Point, incoming: Velocity, outgoing: Velocity) -> Bool {
+  normal = normal_at(at)
+  (before, after) = (normal.steepness(incoming), normal.steepness(outgoing))
+  is_as_steep = 100 * (after - before).abs() <= normal.squared()
+  is_graze = 100 * max(before, after) <= 3 * normal.squared()  // Both are under 10 degrees.
+  keeps_its_way = (normal.along(outgoing) > 0) == (normal.along(incoming) > 0)
+  normal.inward(outgoing) > 0
+    and (is_as_steep or is_graze)
+    and (keeps_its_way or is_head_on(normal, outgoing))
+}
+
 // Returns the velocity that leaves the cushion at `at`. That's the mirror image of `incoming`, but
 // without the error that `incoming` has from its own rounding.
 fn rebound(at: Point, incoming: Velocity, caustic: Caustic) -> Velocity {
   proved require at.touches_cushion() and caustic <= widest_caustic
-  proved require caustic >= -slack or is_near_corner(at, caustic)
+  proved require is_rolling_speed(incoming) and lands_on_course(at, incoming, caustic)
   claim is_rolling_speed(result) and is_on_course(at, result, caustic)
+  claim is_mirrored(at, incoming, result)
 
   proof is_barely_inset(at)
   normal = normal_at(at)
   velocity = with_steepness(normal, steepness_for(normal, caustic), normal.along(incoming) > 0)
   proof bounces_on_course(at, velocity, caustic)
+  proof steepness_gives_caustic(at, incoming)
+  proof parts_add_up(normal, incoming)
   velocity
 }
 
@@ -60,6 +76,7 @@ fn with_steepness(normal: Normal, steepness: Int, is_clockwise: Bool) -> Velocit
   proved require least_normal <= normal.squared() <= most_normal
   proved require least_steepness <= steepness <= normal.squared()
   claim is_rolling_speed(result) and normal.inward(result) > 0
+  claim (normal.along(result) > 0) == is_clockwise or is_head_on(normal, result)
   claim if steepness == normal.squared() { is_head_on(normal, result) }
   claim 950 * (normal.steepness(result) - steepness).abs() <= normal.squared()
 

@@ -213,18 +213,19 @@ proof fn aims_true(x: Int, y: Int, wanted: Int, p: Int, q: Int, u: Int, v: Int) 
   require (2 * (u * m - speed * (p * x - q * y))).abs() <= m
   require (2 * (v * m - speed * (p * y + q * x))).abs() <= m
 
-  spec (inward, square) = (x * u + y * v, u * u + v * v)
+  spec (inward, along, square) = (x * u + y * v, x * v - y * u, u * u + v * v)
   claim (speed - 1) * (speed - 1) < square < (speed + 1) * (speed + 1)
   claim 950 * (inward * inward / square - wanted).abs() <= m
   claim inward > 0
-  claim if wanted == m { 2 * (x * v - y * u) * (x * v - y * u) <= m }
+  claim (along > 0 and q > 0) or (along < 0 and q < 0) or 2 * along * along <= m
 
   root_is_close(wanted, p)
   root_is_close(m - wanted, q.abs())
   rounding_is_small(x, y, u, v, p, q)
-  legs_within(inward - speed * p, x * v - y * u - speed * q, 57_000_000)
+  legs_within(inward - speed * p, along - speed * q, 57_000_000)
   root_grows(1_000_000, p + 1)
+  if along * q <= 0 { square_grows(along, (along - speed * q).abs()) }
   lagrange(x, y, u, v)
-  keeps_speed(inward, x * v - y * u, p, q, m, square)
-  keeps_steepness(inward, x * v - y * u, p, q, m, square, wanted)
+  keeps_speed(inward, along, p, q, m, square)
+  keeps_steepness(inward, along, p, q, m, square, wanted)
 }

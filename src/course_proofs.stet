@@ -48,6 +48,13 @@ spec fn is_on_course(at: Point, velocity: Velocity, caustic: Int) -> Bool {
     and lands_well(momentum(at, velocity), velocity, caustic)
 }
 
+// What's left of that at the whole point where the ball lands.
+spec fn lands_on_course(at: Point, velocity: Velocity, caustic: Int) -> Bool {
+  drift = caustic_of(at, velocity) - caustic
+  (drift.abs() < slack + 100_000 + landing_error or (drift > 0 and caustic == widest_caustic))
+    and (caustic >= -slack or is_near_corner(at, caustic))
+}
+
 // A ball that's on course is in its territory.
 proof fn course_is_covered(at: Point, velocity: Velocity, caustic: Caustic) {
   require at.is_on_table(), is_on_course(at, velocity, caustic)

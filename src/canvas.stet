@@ -69,6 +69,12 @@ fn is_within(x: Int, y: Int, margin: Int) -> Bool {
 
 // Returns the column and row of the character that shows a point.
 pub fn place_of(point: Point) -> (Int, Int) {
+  // That's one of the two characters that `Canvas.new` draws for the point's cell.
+  claim every cell: Cell {
+    cell.has(point)
+      == (result.0.floor_div(2) - cells_across == cell.column and result.1 - cells_down == cell.row)
+  }
+
   (
     (point.x + half_cell).floor_div(half_cell) + 2 * cells_across,
     (point.y + half_cell).floor_div(cell_size) + cells_down,
@@ -80,8 +86,19 @@ fn Canvas.tile_at(self, point: Point) -> edit Tile {
   @tiles[row * columns + column]
 }
 
+// Says which character the picture has at a point of the table.
+pub spec fn Canvas.char_at(self, point: Point) -> Char? {
+  (column, row) = place_of(point)
+  @tiles.get(row * columns + column)?.char
+}
+
 // Draws a character on the felt, at a point of the table.
 pub fn Canvas.mark(edit self, point: Point, char: Char, color: Color, reverse: Bool = false) {
+  claim @char_at(point) == char
+  claim every other: Point {
+    @char_at(other) == char or @char_at(other) == (old self).char_at(other)
+  }
+
   edit tile = @tile_at(point)
   tile.char = char
   tile.style = Style { color, background: tile.style.background, bold: true, reverse }

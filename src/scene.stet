@@ -44,6 +44,9 @@ const preview_ticks = 24
 const reach_dots = 16
 
 pub fn draw(game: Game) -> Canvas {
+  // Every ball is drawn where it is, and only another ball can hide it.
+  claim every ball in game.balls { shows_ball(result, ball.at) }
+
   var picture = Canvas(cell => felt_of(game, cell))
   if game.can_shove() { draw_reach(edit picture, game.beetle.cell.center()) }
   if game.announced is some(next) { draw_announcement(edit picture, next, game.now) }
@@ -51,12 +54,18 @@ pub fn draw(game: Game) -> Canvas {
   picture.fill(game.chalk.cell, ['[', ']'], chalk_style)
   if game.aim() is some(aim) { draw_aim(edit picture, game.balls[aim.index], aim.direction) }
   draw_beetle(edit picture, game)
-  for ball in game.balls {
+  for at, ball in game.balls {
+    invariant every drawn in game.balls[..at] { shows_ball(picture, drawn.at) }
+
     shape = ball.territory.shape()
     picture.mark(ball.at, ball_char(shape), ball_color(shape))
   }
 
   picture
+}
+
+spec fn shows_ball(picture: Canvas, point: Point) -> Bool {
+  picture.char_at(point) is some('●' | '◆' | '✱')
 }
 
 fn felt_of(game: Game, cell: Cell) -> Felt {

@@ -92,8 +92,8 @@ pub spec fn Canvas.char_at(self, point: Point) -> Char? {
   @tiles.get(row * columns + column)?.char
 }
 
-// Draws a character on the felt, at a point of the table.
-pub fn Canvas.mark(edit self, point: Point, char: Char, color: Color, reverse: Bool = false) {
+// Draws a character at a point of the table, on the felt unless it has its own background.
+pub fn Canvas.mark(edit self, point: Point, char: Char, color: Color, background: Color? = none) {
   claim @char_at(point) == char
   claim every other: Point {
     @char_at(other) == char or @char_at(other) == (old self).char_at(other)
@@ -101,7 +101,7 @@ pub fn Canvas.mark(edit self, point: Point, char: Char, color: Color, reverse: B
 
   edit tile = @tile_at(point)
   tile.char = char
-  tile.style = Style { color, background: tile.style.background, bold: true, reverse }
+  tile.style = Style { color, background: background else tile.style.background, bold: true }
 }
 
 // Draws one of the eight dots of a braille character, and keeps any others that it has.

@@ -49,11 +49,12 @@ pub fn draw(game: Game) -> Canvas {
 
   var picture = Canvas(cell => felt_of(game, cell))
   if game.can_shove() { draw_reach(edit picture, game.beetle.cell.center()) }
-  if game.announced is some(next) { draw_announcement(edit picture, next, game.now) }
+  if game.announced is some(next) { draw_preview(edit picture, next.ball, game.now) }
   for ball in game.balls { draw_tail(edit picture, ball) }
   picture.fill(game.chalk.cell, ['[', ']'], chalk_style)
   if game.aim() is some(aim) { draw_aim(edit picture, game.balls[aim.index], aim.direction) }
   draw_beetle(edit picture, game)
+  if game.announced is some(next) { draw_countdown(edit picture, next, game.now) }
   for at, ball in game.balls {
     invariant every drawn in game.balls[..at] { shows_ball(picture, drawn.at) }
 
@@ -101,13 +102,18 @@ fn draw_aim(edit picture: Canvas, ball: Ball, direction: Direction) {
   if ball.at.moved(x, y) is some(point) { picture.mark(point, arrow(direction), ball_color(shape)) }
 }
 
-// Counts the seconds down where the ball will enter, and dots the start of its path.
-fn draw_announcement(edit picture: Canvas, next: Announcement, now: Int) {
-  for at, point in next.ball.path(preview_ticks) {
+// Dots the start of an announced ball's path.
+fn draw_preview(edit picture: Canvas, ball: Ball, now: Int) {
+  for at, point in ball.path(preview_ticks) {
     if at % 3 == now / 3 % 3 { picture.dot(point, warning_color) }
   }
+}
 
-  picture.mark(next.ball.at, Char(u8('0' + next.seconds_left(now))), warning_color, reverse: true)
+// Counts the seconds down where the ball will enter. It has colors of its own, since it may be
+// drawn over the chalk or the beetle.
+fn draw_countdown(edit picture: Canvas, next: Announcement, now: Int) {
+  digit = Char(u8('0' + next.seconds_left(now)))
+  picture.mark(next.ball.at, digit, plain_felt.background, background: warning_color)
 }
 
 fn draw_tail(edit picture: Canvas, ball: Ball) {

@@ -42,12 +42,20 @@ fn Picture.places_of(self, is_wanted: fn(Glyph) -> Bool) -> Set<Place> {
 
 fn Glyph.is_ball(self) -> Bool { @char is '●' | '◆' | '✱' }
 
-// Plays a game with random keys, and returns it as it was before each tick and at the end.
+fn way_to_chalk(game: Game) -> Direction {
+  Direction.all.min_by(way => {
+    cell = game.beetle.cell.neighbor(way) else game.beetle.cell
+    cell.center().distance_squared(game.chalk.cell.center())
+  }) else panic("there are four directions")
+}
+
+// Plays a game that strays, chases chalk and shoves at random. Returns it as it was before each
+// tick and at the end.
 fn played(seed: u64) -> List<Game> {
-  var game = Game(seed), rng = random.new(seed), moments = List<Game>(), way = Direction.up
+  var game = Game(seed), rng = random.new(seed), moments = List<Game>(), stray: Direction? = none
   while not game.is_over() {
-    if rng.below(12) == 0 { way = Direction.all[rng.below(4)] }
-    game.walk(way)
+    if rng.below(12) == 0 { stray = Direction.all.get(rng.below(8)) }
+    if game.now % 2 == 0 { game.walk(stray else way_to_chalk(game)) }
     if rng.below(if game.aim() is none { 60 } else { 5 }) == 0 { game.shove() }
     moments.push(game)
     game.tick()
@@ -108,4 +116,114 @@ test "a life is only lost to a ball that's seen in the beetle's cell, just befor
   }
 
   expect hits == 3
+}
+
+// A braille dot's column and row, with two columns and four rows to a character.
+type Dot = (Int, Int)
+
+fn dot_at(point: Point) -> Dot {
+  (74 + Int(point.x).floor_div(500), 40 + (point.y + 1000).floor_div(500))
+}
+
+// Returns the dots of the characters that have this color.
+fn Picture.dots(self, color: Color) -> Set<Dot> {
+  // This is Unicode's order for the bits of a braille character.
+  offsets = [(0, 0), (0, 1), (0, 2), (1, 0), (1, 1), (1, 2), (0, 3), (1, 3)]
+  var dots = Set<Dot>()
+  for place in @places_of(glyph => glyph.style.color == color and glyph.char is '⠁'..='⣿') {
+    for bit, (x, y) in offsets {
+      if (Int(@at(place).char) >> bit) % 2 == 1 { dots.add((2 * place.0 + x, 4 * place.1 + y)) }
+    }
+  }
+
+  dots
+}
+
+// Returns the ball that enters next after this moment, and the number of ticks until it does.
+fn next_entry(moments: [Game], at: Size) -> (Ball, Int)? {
+  count = moments[at].balls.size
+  ticks = try moments[at..].find_where(game => game.balls.size > count)
+  (moments[at + ticks].balls[count], ticks)
+}
+
+test "the last three seconds before a ball enters are counted down, just where it does" {
+  moments = played(u64(each(1..=6)))
+  for at in 0..moments.size by 7 {
+    (ball, ticks) = next_entry(moments, at) else break
+    picture = Picture(moments[at])
+    digits = picture.places_of(glyph => glyph.char.is_digit())
+    if ticks > 75 {
+      expect digits.is_empty() and picture.dots(warning_color).is_empty()
+    } else if not moments[at].balls.any(other => place_at(other.at) == place_at(ball.at)) {
+      expect digits == Set.of([place_at(ball.at)])
+      expect picture.at(place_at(ball.at)).style.background == warning_color
+      expect picture.at(place_at(ball.at)).char
+        == if ticks > 50 { '3' } else if ticks > 25 { '2' } else { '1' }
+    }
+  }
+}
+
+// Searches games for a moment when no ball is on the countdown, but something else is.
+fn countdown_under(is_on: fn(Game, Place) -> Bool) -> Glyph? {
+  for seed in 1..=1000 {
+    for game in played(u64(seed)) {
+      place = place_at((game.announced else continue).ball.at)
+      if is_on(game, place) and not game.balls.any(ball => place_at(ball.at) == place) {
+        return Picture(game).at(place)
+      }
+    }
+  }
+
+  none
+}
+
+test "a tail doesn't hide a countdown" {
+  glyph = countdown_under((game, place) => {
+    game.balls.any(ball => ball.reversed().path(6).any(point => place_at(point) == place))
+  })
+
+  expect glyph?.char is some('1'..='3')
+}
+
+test "nor does the chalk" {
+  glyph = countdown_under((game, place) => halves_of(game.chalk.cell).has(place))
+  expect glyph?.char is some('1'..='3')
+}
+
+test "a beetle that stands where a ball will enter still sees the countdown" {
+  var game = Game(1)
+  for direction in List.filled(11, Direction.left) + List.filled(6, Direction.up) {
+    game.walk(direction)
+    game.tick()
+    game.tick()
+  }
+
+  picture = Picture(game)
+  expect halves_of(game.beetle.cell).map(half => picture.at(half).char) == ['2', '{']
+}
+
+test "the first ball's path is dotted, and the dots march the way that it will roll" {
+  var game = Game(1)
+  for first in [1, 1, 1, 2, 2, 2, 3, 3, 3, 1] {
+    points = List.filled_by(8, i => Point { x: -23_000 + 700 * (first + 3 * i), y: -13_000 })
+    countdown = place_at(Point { x: -23_000, y: -13_000 })
+    shown = points.filter(point => place_at(point) != countdown).map(point => dot_at(point))
+    expect Picture(game).dots(warning_color) == Set.of(shown)
+    game.tick()
+  }
+}
+
+test "a later ball rolls over the characters that were dotted for it" {
+  moments = played(u64(each(1..=6)))
+  var dotted = 0
+  for at in 0..moments.size by 11 {
+    (ball, _) = next_entry(moments, at) else break
+    path = Set.of(ball.path(24).map(point => place_at(point)))
+    for (x, y) in Picture(moments[at]).dots(warning_color) {
+      expect path.has((x / 2, y / 4))
+      if not moments[at].balls.is_empty() { dotted += 1 }
+    }
+  }
+
+  expect dotted > 30
 }

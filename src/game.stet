@@ -76,6 +76,12 @@ pub fn Game.ground(self, cell: Cell) -> Ground {
       and if @announced is some(next) { is_outside(cell, next.ball) }
   }
 
+  // And no cell is held back that the territories spare.
+  claim (result is :exposed) == @balls.any(ball => not ball.territory.spares(cell))
+  claim if result is :closing {
+    @announced is some(next) and not next.ball.territory.spares(cell)
+  }
+
   if not @balls.all(ball => ball.territory.spares(cell)) { return :exposed }
   if @announced is some(next) and not next.ball.territory.spares(cell) { :closing } else { :safe }
 }

@@ -37,6 +37,7 @@ const plain_felt = Felt { background: :numbered(22) }
 const safe_felt = Felt { background: :numbered(29), color: :numbered(121), pattern: ['·', ' '] }
 const closing_felt = Felt { background: :numbered(58), color: :numbered(136), pattern: ['×', ' '] }
 const warning_color = Color.numbered(226)
+const ring_color = Color.numbered(172)
 const chalk_style = Style { color: :numbered(27), background: :numbered(231), bold: true }
 
 const tail_ticks = 6
@@ -70,7 +71,10 @@ spec fn shows_ball(picture: Canvas, point: Point) -> Bool {
 }
 
 fn felt_of(game: Game, cell: Cell) -> Felt {
-  claim if result == safe_felt { game.ground(cell) is :safe }
+  // A cell looks safe, by its color or by its pattern, just when it is. So too for a closing one.
+  claim (result.background == safe_felt.background) == (game.ground(cell) is :safe)
+  claim (result.pattern[0] == '·') == (game.ground(cell) is :safe)
+  claim (result.pattern[0] == '×') == (game.ground(cell) is :closing)
 
   match game.ground(cell) {
     :safe => safe_felt
@@ -91,7 +95,7 @@ fn draw_reach(edit picture: Canvas, center: Point) {
   for i in 0..reach_dots {
     angle = (F64(i) + 0.5) * tau / F64(reach_dots)
     (x, y) = (nearest(F64(reach) * angle.cos()), nearest(F64(reach) * angle.sin()))
-    if center.moved(x, y) is some(point) { picture.dot(point, :numbered(172)) }
+    if center.moved(x, y) is some(point) { picture.dot(point, ring_color) }
   }
 }
 

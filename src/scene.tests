@@ -227,3 +227,93 @@ test "a later ball rolls over the characters that were dotted for it" {
 
   expect dotted > 30
 }
+
+// Works out how a cell's floor should look from the territories, without asking `Game.ground`.
+fn expected_look(game: Game, cell: Cell) -> (Color, Str) {
+  if game.shaded() is some(territory) and not territory.spares(cell) {
+    (shade_color(territory.shape()), "░░")
+  } else if game.balls.any(ball => not ball.territory.spares(cell)) {
+    (plain_felt.background, "  ")
+  } else if game.announced is some(next) and not next.ball.territory.spares(cell) {
+    (closing_felt.background, "× ")
+  } else {
+    (safe_felt.background, "· ")
+  }
+}
+
+test "each cell has the color and the pattern of its kind of floor" {
+  var patterns_seen = Set<Text>()
+  for game in sample() {
+    picture = Picture(game)
+    for cell in floor.cells {
+      if cell == game.beetle.cell or cell == game.chalk.cell { continue }
+
+      (background, pattern) = expected_look(game, cell)
+      for half, place in halves_of(cell) {
+        Glyph { char, style } = picture.at(place)
+        if char.is_digit() { continue }
+
+        is_drawn_over = picture.at(place).is_ball() or char is '⠁'..='⣿' | '←'..='↓'
+        expect style.background == background
+        expect is_drawn_over or char == pattern.char_list()[half]
+      }
+
+      patterns_seen.add(pattern)
+    }
+  }
+
+  expect patterns_seen.size == 4
+}
+
+test "no two kinds of floor or of ball have the same color" {
+  floors = [plain_felt, safe_felt, closing_felt].map(felt => felt.background)
+  colors = floors + Shape.all.map(shade_color) + Shape.all.map(ball_color)
+  expect colors.all(color => colors.count(other => other == color) == 1)
+}
+
+test "the ring is three and a half cells from the beetle, and is gone while a shove has to wait" {
+  expect Picture(Game(1)).dots(ring_color).size == 16
+  for game in sample() {
+    picture = Picture(game)
+    center = game.beetle.cell.center()
+    ring = picture.dots(ring_color)
+    expect ring.is_empty() == not game.can_shove()
+
+    // A dot is 500 across, so its middle is within 354 of any point that it stands for.
+    for (x, y) in ring {
+      (across, down) = ((x - 74) * 500 + 250 - center.x, (y - 40) * 500 - 750 - center.y)
+      expect (F64(across).hypot(F64(down)) - 7000.0).abs() < 355.0
+    }
+  }
+}
+
+test "the arrow is a cell from the ball that a shove turns, and points the way that it then goes" {
+  var arrows_seen = Set<Char>()
+  for before in [u64(1), 2, 3, 4].flat_map(seed => played(seed)) {
+    if before.aim() is none { continue }
+
+    var after = copy before
+    after.shove()
+    ball = after.balls[(before.aim() else continue).index]
+    (x, y) = (ball.velocity.x.sign(), ball.velocity.y.sign())
+    place = place_at(ball.at.moved(2000 * x, 2000 * y) else continue)
+    Glyph { char, style } = Picture(before).at(place)
+    if Glyph { char, style }.is_ball() or char.is_digit() { continue }
+    if halves_of(before.beetle.cell).has(place) { continue }
+
+    expect char == if x < 0 { '←' } else if x > 0 { '→' } else if y < 0 { '↑' } else { '↓' }
+    expect style.color == ball_color(ball.territory.shape())
+    arrows_seen.add(char)
+  }
+
+  expect arrows_seen.size == 4
+}
+
+test "a ball's tail is where it has just been, in its own color" {
+  var game = Game(1)
+  for _ in 0..90 { game.tick() }
+  picture = Picture(game)
+  color = picture.at(place_at(Point { x: -12_500, y: -13_000 })).style.color
+  tail = List.filled_by(6, i => dot_at(Point { x: -13_200 - 700 * i, y: -13_000 }))
+  expect color == ball_color(:around_middle) and picture.dots(color) == Set.of(tail)
+}

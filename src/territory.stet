@@ -50,6 +50,11 @@ pub fn Territory.spares(self, cell: Cell) -> Bool {
     }
   }
 
+  // It's false only if the territory reaches the cell or its rim.
+  claim result or any x in -half_cell..=half_cell {
+    any y in -half_cell..=half_cell { @covers(cell.center().x + x, cell.center().y + y) }
+  }
+
   // Only the point that's most at risk needs a test. Inside an ellipse that's the corner furthest
   // from the middle. Beyond a hyperbola it's on the side of the cell that faces the middle.
   center = cell.center()
@@ -64,6 +69,12 @@ pub fn Territory.spares(self, cell: Cell) -> Bool {
     weighs_less(point.x, point.y, x, y, a2, b2)
   }
 
+  proof reaches_cell(
+    self,
+    cell,
+    if center.x < 0 { -x } else { x },
+    if center.y < 0 { -y } else { y },
+  )
   x * x * b2 + y * y * a2 < a2 * b2
 }
 

@@ -103,3 +103,13 @@ proof fn weighs_less(x: Int, y: Int, worst_x: Int, worst_y: Int, a2: Int, b2: In
     x * x * b2 + y * y * a2 <= worst_x * worst_x * b2 + worst_y * worst_y * a2
   }
 }
+
+// The point that `Territory.spares` tests is in the cell, or on its rim.
+proof fn reaches_cell(territory: Territory, cell: Cell, at_x: Int, at_y: Int) {
+  require (at_x - cell.center().x).abs() <= half_cell, (at_y - cell.center().y).abs() <= half_cell
+  claim if territory.covers(at_x, at_y) {
+    any x in -half_cell..=half_cell {
+      any y in -half_cell..=half_cell { territory.covers(cell.center().x + x, cell.center().y + y) }
+    }
+  }
+}

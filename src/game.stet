@@ -58,7 +58,7 @@ pub type Game {
 
 pub fn Game.new(seed: u64) -> Game {
   claim result.balls.is_empty()
-  claim result.announced is some(first) and first.enters_at == result.now + warning_ticks
+  claim result.announced is some(first) and first.enters_at == result.now + 75
 
   // The first ball always circles the beetle, to show what a refuge is.
   first = Ball(Point { x: -23_000, y: -13_000 }, toward(:right))
@@ -180,11 +180,18 @@ pub fn Game.tick(edit self) {
   }
 
   // An announcement gives the full warning, and stands until its ball enters.
-  claim if old @announced is none and @announced is some(next) {
-    next.enters_at == @now + warning_ticks
-  }
+  claim if old @announced is none and @announced is some(next) { next.enters_at == @now + 75 }
 
   claim if old @announced is some(next) and next.enters_at != @now { @announced == next }
+
+  // The wait from one ball's entry to the next announcement is 3 to 11 seconds, and then it comes.
+  claim if @balls.size > (old @balls).size {
+    @now + 75 <= @announces_at <= @now + 275
+  } else {
+    @announces_at == old @announces_at
+  }
+
+  claim if old @announced is none { (@announced is not none) == (@now >= @announces_at) }
 
   // A beetle that's on a cell that was shown as safe comes to no harm.
   claim if (old self).ground(@beetle.cell) is :safe { @lives == old @lives }
@@ -196,9 +203,14 @@ pub fn Game.tick(edit self) {
     }
   }
 
-  // Only a ball in the beetle's own cell takes a life, and it takes just one.
-  claim @lives == old @lives
-    or (@lives == old @lives - 1 and (touches(old @balls, @beetle) or touches(@balls, @beetle)))
+  // A ball in the beetle's own cell takes one life, unless it's under 50 ticks since the last.
+  // Nothing else does.
+  claim if (is_on_beetle(old @balls, @beetle) or is_on_beetle(@balls, @beetle))
+      and @now >= old @dazed_until {
+    @lives == old @lives - 1 and @dazed_until == @now + 50
+  } else {
+    @lives == old @lives and @dazed_until == old @dazed_until
+  }
 
   @now += 1
 
@@ -232,6 +244,14 @@ fn Game.look_for_chalk(edit self) {
   if @beetle.cell == @chalk.cell {
     unsafe = floor.cells.filter(cell => @ground(cell) is not :safe)
     @chalk.gather(@balls.size, unsafe, edit @rng)
+  }
+}
+
+// Says that a ball is within half a cell of the beetle's middle, along both axes.
+spec fn is_on_beetle(balls: [Ball], beetle: Beetle) -> Bool {
+  any ball in balls {
+    -1000 <= ball.at.x - 2000 * beetle.cell.column < 1000
+      and -1000 <= ball.at.y - 2000 * beetle.cell.row < 1000
   }
 }
 

@@ -36,6 +36,18 @@ test "each ball enters 75 ticks after it's announced, as it was announced" {
   expect entries == announcements.map(((at, ball)) => (at + 75, ball))
 }
 
+test "the wait from one ball's entry to the next announcement grows from 3 seconds to 11" {
+  var game = Game { ..Game(1), lives: 1000 }, waits = List<Int>()
+  for _ in 0..8 {
+    while game.announced is not none { game.tick() }
+    entered_at = game.now
+    while game.announced is none { game.tick() }
+    waits.push(game.now - entered_at)
+  }
+
+  expect waits == [3, 5, 7, 9, 11, 11, 11, 11].map(seconds => seconds * 25)
+}
+
 test "new balls have both kinds of territory" {
   var rng = random.new(1)
   shapes = List.filled_by(5000, _ => new_ball(edit rng).territory.shape())
@@ -59,6 +71,41 @@ test "a ball takes one life as it crosses the beetle, and rolls on" {
   expect game.lives == 2 and game.is_dazed()
   game.wait(6)
   expect game.lives == 2 and game.balls[0].at == Point { x: 3500, y: 0 }
+}
+
+test "the beetle can't be hit for 50 ticks after a hit, and can be on the 50th" {
+  var game = game_with([ball_at(-700, 0, :right)])
+  for tick in 0..=100 {
+    game.balls = [ball_at(-700, 0, :right)]
+    game.tick()
+    expect game.lives == 2 - tick / 50 and game.is_dazed()
+  }
+}
+
+test "the daze wears off" {
+  var game = game_with([ball_at(-700, 0, :right)])
+  game.wait(50)
+  expect game.is_dazed()
+  game.wait(1)
+  expect not game.is_dazed()
+}
+
+test "two balls at once take only one life" {
+  var game = game_with([ball_at(-1400, 0, :right), ball_at(0, -1400, :down)])
+  game.wait(5)
+  expect game.lives == 2
+}
+
+test "a ball that enters in the beetle's cell takes a life, but not before it does" {
+  var game = Game {
+    ..game_with([]),
+    announced: Announcement { ball: ball_at(0, 0, :up), enters_at: 75 },
+  }
+
+  game.wait(74)
+  expect game.lives == 3 and game.ground(game.beetle.cell) == :closing
+  game.wait(1)
+  expect game.lives == 2
 }
 
 test "a ball in the next cell is a miss" {

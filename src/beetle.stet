@@ -16,13 +16,21 @@ pub type Beetle {
 pub fn Beetle.new() -> Beetle { Beetle {} }
 
 pub fn Beetle.plan(edit self, direction: Direction) {
-  claim @cell == old @cell
+  claim @cell == old @cell and @next_step_at == old @next_step_at
 
   @planned.push_unique(direction)
 }
 
 // Takes the first planned step, if it's time to. A step into the cushion is dropped.
 pub fn Beetle.walk(edit self, now: Int) {
+  // It goes at most one cell, and then rests for 2 ticks.
+  claim (@cell.column - old @cell.column).abs() + (@cell.row - old @cell.row).abs() <= 1
+  claim if @cell == old @cell {
+    @next_step_at == old @next_step_at
+  } else {
+    now >= old @next_step_at and @next_step_at == now + 2
+  }
+
   if now < @next_step_at or @planned.is_empty() { return }
   @cell = @cell.neighbor(@planned.remove(0)) else return
   @next_step_at = now + ticks_per_step

@@ -56,6 +56,11 @@ pub type Game {
   // An announced ball is never overdue.
   claim if @announced is some(next) { @now < next.enters_at <= @now + warning_ticks }
 
+  // What's shaded is the territory that a ball has now.
+  claim if @shade is some(shade) {
+    any ball in @balls { ball.territory == shade.territory }
+  }
+
 pub fn Game.new(seed: u64) -> Game {
   claim result.balls.is_empty()
   claim result.announced is some(first) and first.enters_at == result.now + 75
@@ -107,20 +112,42 @@ pub fn Game.aim(self) -> Aim? {
     aim.index < @balls.size and is_in_reach(@balls[aim.index], @beetle)
   }
 
+  // It's the nearest ball, or the oldest of those that are as near, and it goes away from the
+  // beetle.
+  claim if result is some(aim) {
+    every i, ball in @balls {
+      gap(ball, @beetle) > gap(@balls[aim.index], @beetle)
+        or (gap(ball, @beetle) == gap(@balls[aim.index], @beetle) and i >= aim.index)
+    }
+  }
+
+  claim if result is some(aim) {
+    aim.direction == away_from(@beetle.cell.center(), @balls[aim.index].at)
+  }
+
   center = @beetle.cell.center()
   index = try @balls.find_min_by(ball => ball.at.distance_squared(center))
   if not @can_shove() or not is_in_reach(@balls[index], @beetle) { return none }
   Aim { index, direction: away_from(center, @balls[index].at) }
 }
 
+// The square of the distance from the middle of the beetle to a ball.
+spec fn gap(ball: Ball, beetle: Beetle) -> Int {
+  (x, y) = (ball.at.x - 2000 * beetle.cell.column, ball.at.y - 2000 * beetle.cell.row)
+  x * x + y * y
+}
+
 fn is_in_reach(ball: Ball, beetle: Beetle) -> Bool {
+  claim result == (gap(ball, beetle) <= 7000 * 7000)
+
   ball.at.distance_squared(beetle.cell.center()) <= reach * reach
 }
 
 // Returns the direction that's nearest to straight away from `center`.
 fn away_from(center: Point, point: Point) -> Direction {
-  // A shove never sends a ball toward the beetle.
-  claim result.across * (point.x - center.x) + result.downward * (point.y - center.y) >= 0
+  // A shove never sends a ball toward the beetle, and no other way leads away from it faster.
+  claim result.across * (point.x - center.x) + result.downward * (point.y - center.y)
+    == max((point.x - center.x).abs(), (point.y - center.y).abs())
 
   (x, y) = (point.x - center.x, point.y - center.y)
   if x.abs() >= y.abs() {
@@ -140,6 +167,9 @@ pub fn Game.shove(edit self) {
 
   claim @balls.size == (old @balls).size
   claim if (old self).aim() is none { @balls == old @balls and @shaded() == (old self).shaded() }
+
+  // After a shove, even a miss, the next has to wait. One that's too soon doesn't restart the wait.
+  claim @next_shove_at == if @now >= old @next_shove_at { @now + 12 } else { old @next_shove_at }
 
   // The ball that was aimed at turns where it is, its new territory is shaded, and no other
   // changes.

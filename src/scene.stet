@@ -76,6 +76,10 @@ fn felt_of(game: Game, cell: Cell) -> Felt {
   claim (result.pattern[0] == '·') == (game.ground(cell) is :safe)
   claim (result.pattern[0] == '×') == (game.ground(cell) is :closing)
 
+  // The shading covers just the cells that the shoved ball's territory reaches.
+  claim (result.pattern[0] == '░')
+    == (game.shaded() is some(territory) and not territory.spares(cell))
+
   match game.ground(cell) {
     :safe => safe_felt
     :closing => closing_felt

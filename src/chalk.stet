@@ -1,6 +1,6 @@
 // The piece of chalk that's on the table, and the score.
 import random
-import ./floor { Cell, cell_size }
+import ./floor { Cell, bottom_middle, cell_size, top_middle }
 
 // A new piece is at least this far from the last.
 const min_distance = 7 * cell_size
@@ -27,11 +27,25 @@ pub fn Chalk.note_shelter(edit self) { @has_sheltered = true }
 
 // Scores this piece, and puts the next one on one of the `unsafe` cells.
 pub fn Chalk.gather(edit self, ball_count: Size, unsafe: [Cell], edit rng: random.Rng) {
+  proved require unsafe.has(top_middle) and unsafe.has(bottom_middle)
+  claim unsafe.has(@cell)
+  claim @score == old @score + if old @has_sheltered { 1 + ball_count } else { 1 }
+  claim not @has_sheltered
+
   @score += @worth(ball_count)
   @gathered += 1
   @has_sheltered = false
+  @cell = next_cell(@cell, unsafe, edit rng)
+}
 
-  here = @cell.center()
+// No territory spares the middles of the long sides, and one of them is always far enough.
+fn next_cell(last: Cell, unsafe: [Cell], edit rng: random.Rng) -> Cell {
+  proved require unsafe.has(top_middle) and unsafe.has(bottom_middle)
+  claim never panics
+  claim unsafe.has(result) and result.center().distance_squared(last.center()) >= 14_000 * 14_000
+
+  here = last.center()
   far = unsafe.filter(cell => cell.center().distance_squared(here) >= min_distance * min_distance)
-  @cell = rng.choice(far) else panic("the middles of the long sides are unsafe, and one is far")
+  prove far.has(top_middle) or far.has(bottom_middle)
+  rng.choice(far) else never
 }

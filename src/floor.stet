@@ -76,7 +76,13 @@ pub fn Cell.neighbor(self, direction: Direction) -> Cell? {
   if next.is_floor() { next } else { none }
 }
 
-pub const cells: List<Cell> = list_floor()
+pub const top_middle = Cell { column: 0, row: -last_row }
+pub const bottom_middle = Cell { column: 0, row: last_row }
+
+// The prover doesn't look inside the list, so its type says what the proofs need.
+pub type Cells = List<Cell> where it.has(top_middle) and it.has(bottom_middle)
+
+pub const cells: Cells = list_floor()
 
 fn list_floor() -> List<Cell> {
   var found = List<Cell>()

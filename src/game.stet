@@ -56,6 +56,9 @@ pub type Game {
   // An announced ball is never overdue.
   claim if @announced is some(next) { @now < next.enters_at <= @now + warning_ticks }
 
+  // There's always a ball, in play or on its way.
+  claim @announced is not none or not @balls.is_empty()
+
   // What's shaded is the territory that a ball has now.
   claim if @shade is some(shade) {
     any ball in @balls { ball.territory == shade.territory }
@@ -270,11 +273,26 @@ pub fn Game.tick(edit self) {
 fn Game.look_for_chalk(edit self) {
   claim identical(self, Game { ..old self, chalk: @chalk, rng: @rng })
 
+  // A new piece of chalk is outside the refuge.
+  claim @chalk.cell == old @chalk.cell or (old self).ground(@chalk.cell) is not :safe
+
   if @ground(@beetle.cell) is :safe { @chalk.note_shelter() }
   if @beetle.cell == @chalk.cell {
     unsafe = floor.cells.filter(cell => @ground(cell) is not :safe)
+    proof middles_are_unsafe(self)
+    prove unsafe.has(floor.top_middle) and unsafe.has(floor.bottom_middle)
     @chalk.gather(@balls.size, unsafe, edit @rng)
   }
+}
+
+proof fn middles_are_unsafe(game: Game) {
+  claim game.ground(floor.top_middle) is not :safe and game.ground(floor.bottom_middle) is not :safe
+
+  prove every region: Territory {
+    not region.spares(floor.top_middle) and not region.spares(floor.bottom_middle)
+  }
+
+  prove if game.balls.size > 0 { not game.balls[0].territory.spares(floor.top_middle) }
 }
 
 // Says that a ball is within half a cell of the beetle's middle, along both axes.

@@ -97,10 +97,7 @@ test "two balls at once take only one life" {
 }
 
 test "a ball that enters in the beetle's cell takes a life, but not before it does" {
-  var game = Game {
-    ..game_with([]),
-    announced: Announcement { ball: ball_at(0, 0, :up), enters_at: 75 },
-  }
+  var game = Game { ..Game(1), announced: Announcement { ball: ball_at(0, 0, :up), enters_at: 75 } }
 
   game.wait(74)
   expect game.lives == 3 and game.ground(game.beetle.cell) == :closing

@@ -81,3 +81,25 @@ test "the same seed gives the same game, and another seed another" {
   expect play_out(1, :herder).balls == play_out(1, :herder).balls
   expect play_out(1, :herder).balls != play_out(2, :herder).balls
 }
+
+test "the next game of a sitting is a new one, and it too depends on the seed" {
+  games = [u64(1), 2].flat_map(seed => {
+    var app = App(seed)
+    List.filled_by(3, _ => {
+      app.play()
+      while app.phase is :playing { app.tick() }
+      app.game.balls[1].territory.edge
+    })
+  })
+
+  expect Set.of(games).size == 6
+}
+
+test "time stands still at the title and in a pause" {
+  var app = App(1)
+  app.tick()
+  app.play()
+  app.pause()
+  app.tick()
+  expect app.game.now == 0
+}

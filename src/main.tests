@@ -36,3 +36,22 @@ test "it says so if there's no terminal" {
   Terminal.attached = false
   expect main() == 1 and Log.lines.any(line => line.contains("can't use the terminal"))
 }
+
+// Plays until the second ball has been announced, and returns all that was drawn.
+fn drawn_with(arguments: List<Text>) -> List<u8> {
+  with Env = FakeEnv { arguments },
+      Stdin = FakeStdin { input: [], stays_open: true },
+      Stdout, Console = FakeStdout.new() {
+    Stdin.after(1s, "\r")
+    Stdin.after(9s, "q")
+    expect main() == 0
+    copy Stdout.out
+  }
+}
+
+test "--seed repeats a game, and without it each game is different" {
+  run_as_written()
+  seven = drawn_with(["--seed", "7"])
+  expect seven == drawn_with(["--seed", "7"]) and seven != drawn_with(["--seed", "8"])
+  expect drawn_with([]) != drawn_with([])
+}

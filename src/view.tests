@@ -1,5 +1,6 @@
 // A Session runs the view with no terminal.
 import random
+import extra/tui { Frame }
 import ./floor { Cell }
 
 type Player { app: App, session: ui.Session }
@@ -10,10 +11,12 @@ fn Player.new(seed: u64) -> Player {
   player
 }
 
-fn Player.screen(edit self) -> Text {
+fn Player.frame(edit self) -> Frame {
   edit app = @app
-  @session.render((edit provider) => with ui.View = edit provider { show(edit app) }).text()
+  @session.render((edit provider) => with ui.View = edit provider { show(edit app) })
 }
+
+fn Player.screen(edit self) -> Text { @frame().text() }
 
 fn Player.press(edit self, keys: Str) {
   @session.send_keys(keys)
@@ -57,6 +60,44 @@ test "the first ball is counted down for three seconds, and then enters" {
   expect player.screen().contains("Balls 1") and player.screen().contains("●")
 }
 
+test "the warning lasts three seconds by the clock, however often the screen is drawn" {
+  var player = Player(1), waited = 0s
+  while not player.screen().contains("●") {
+    player.session.advance(10ms)
+    _ = player.screen()
+    waited += 10ms
+    if waited == 1500ms { expect player.screen().contains("New ball in 2") }
+  }
+
+  expect waited == 3s
+}
+
+test "the screen has the table as it's drawn, in its colors, under a true status line" {
+  var player = Player(each(u64(1), 2))
+  while player.app.phase is :playing {
+    for _ in 0..37 { player.app.tick() }
+    game = copy player.app.game
+    var expected = Frame.new((74, 21))
+    scene.draw(game).show(edit expected)
+    shown = styled_chars(player.frame())
+    for row, line in styled_chars(expected) { expect shown[1 + row][3..77] == line }
+
+    safe_count = floor.cells.count(cell => {
+      game.balls.all(ball => ball.territory.spares(cell))
+        and (game.announced?.ball.territory.spares(cell) else true)
+    })
+
+    status = player.screen().lines()[0].trim().replace("♥ ", "♥").replace("♡ ", "♡")
+    expect status.contains("Balls {game.balls.size}   Safe cells {safe_count} ")
+    expect status.ends_with(" " + "♥".repeat(game.lives) + "♡".repeat(3 - game.lives))
+  }
+}
+
+fn styled_chars(frame: Frame) -> List<List<(Char, Style)>> {
+  frame.runs()
+    .map(runs => runs.flat_map(run => run.text.char_list().map(char => (char, run.style))))
+}
+
 test "no ball visits a cell that the screen shows as safe, even one that's yet to enter" {
   var player = Player(each(u64(1), 2, 3, 4)), seen = 0
   while player.app.phase is :playing and player.app.game.now < 400 {
@@ -85,6 +126,19 @@ test "a window that's too small pauses the game" {
   player.press("p")
   player.wait(10)
   expect player.app.game.now == 10
+}
+
+test "it doesn't skip the title or the final score" {
+  var player = Player { app: App(1), session: ui.Session.new((80, 24)) }
+  phase = each(Phase.title, :over)
+  if phase is :over {
+    player.press("\r")
+    while player.app.phase is :playing { player.app.tick() }
+  }
+
+  player.session.resize((73, 24))
+  player.wait(2)
+  expect player.app.phase == phase
 }
 
 test "after the last life the table stands still, until Enter starts a new game" {
@@ -135,6 +189,28 @@ test "walking to the chalk scores it, and another piece appears" {
   expect cells_showing(player.screen(), '[') == [player.app.game.chalk.cell]
 }
 
+test "the advice follows the game: shelter, then run, and herd once the refuge is small" {
+  var player = Player(1)
+  player.wait(75)
+  expect player.screen().contains("Watch for a gap")
+
+  var kinds_seen = Set<Bool>()
+  for seed in 1..=20 {
+    var game = Game(u64(seed))
+    while not game.is_over() {
+      game.tick()
+      if game.now % 50 != 0 or game.announced is not none or refuge_size(game) >= 16 { continue }
+
+      lead = game.balls.sum(ball => ball.territory.edge.sign())
+      expect advice(game).text
+        .starts_with(if lead >= 0 { "To clear the middle" } else { "To clear the ends" })
+      kinds_seen.add(lead >= 0)
+    }
+  }
+
+  expect kinds_seen.size == 2
+}
+
 test "the title gives the rules, and waits for Enter" {
   var player = Player { app: App(1), session: ui.Session.new((80, 24)) }
   player.wait(10)
@@ -147,7 +223,7 @@ test "nothing moves during a pause, and keys that are pressed then are forgotten
   player.press("pd ")
   player.wait(100)
   expect player.screen().contains("Paused") and player.app.game.now == 5
-  player.press("p")
+  player.press(each("p", "\r"))
   player.wait(5)
   expect player.app.game.now == 10 and player.app.game.beetle.cell.column == 0
   expect player.app.game.can_shove()

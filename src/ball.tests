@@ -39,6 +39,10 @@ test "a ball that leaves one focus passes through the other" {
   expect ball.path(100).any(point => point.distance_squared(other) < 400 * 400)
 }
 
+test "a ball can set off at any angle" {
+  for step in -40_000..40_000 { expect is_rolling_speed(at_angle(F64(step) / 6000.0)) }
+}
+
 // Returns the angle between two vectors, in degrees.
 fn degrees_between(a: (F64, F64), b: (F64, F64)) -> F64 {
   (a.0 * b.1 - a.1 * b.0).atan2(a.0 * b.0 + a.1 * b.1).abs().to_degrees()

@@ -55,6 +55,25 @@ test "new balls have both kinds of territory" {
   expect shapes.count(shape => shape is :between_ends) > 1500
 }
 
+test "a new ball can always be made, and sets off inward from beside the cushion" (seed: u64) {
+  var rng = random.new(seed)
+  for _ in 0..200 {
+    ball = new_ball(edit rng)
+    expect 0.98 < (F64(ball.at.x) / 33_000.0).hypot(F64(ball.at.y) / 18_500.0) < 1.0
+    expect ball.rolled().rolled().velocity == ball.velocity
+  }
+}
+
+test "a held key walks the beetle a cell every other tick" {
+  var game = Game(1)
+  for _ in 0..10 {
+    game.walk(:right)
+    game.tick()
+  }
+
+  expect game.beetle.cell == Cell { column: 5, row: 0 }
+}
+
 test "balls that meet head on pass through each other" {
   var game = game_with([ball_at(-2100, 8000, :right), ball_at(2100, 8000, :left)])
   game.wait(3)
@@ -203,6 +222,16 @@ test "chalk is worth a point more for each ball if the trip began in a refuge" {
   expect game.chalk.worth(2) == 3
   game.walk_to(copy game.chalk.cell)
   expect (game.chalk.gathered, game.chalk.score, game.chalk.worth(2)) == (1, 3, 1)
+}
+
+test "floor that's closing isn't a refuge to set out from" {
+  var game = Game {
+    ..Game(1),
+    announced: Announcement { ball: ball_at(0, 5000, :up), enters_at: 75 },
+  }
+
+  game.wait(10)
+  expect game.ground(game.beetle.cell) == :closing and not game.chalk.has_sheltered
 }
 
 test "with no refuge, each piece is worth one point" {

@@ -72,19 +72,21 @@ fn sample() -> List<Game> {
 test "each ball is drawn just where it is, with the sign for its kind of territory" {
   var signs_seen = Set<Char>()
   for game in sample() {
-    var expected = Map<Place, Char>()
+    var expected = Map<Place, (Char, Color)>()
     for ball in game.balls {
-      expected[place_at(ball.at)] = match ball.territory.shape() {
+      sign = match ball.territory.shape() {
         :around_middle => '●'
         :between_ends => '◆'
         :whole_table => '✱'
       }
+
+      expected[place_at(ball.at)] = (sign, ball_color(ball.territory.shape()))
     }
 
     picture = Picture(game)
     expect picture.places_of(glyph => glyph.is_ball()) == Set.of(expected.keys())
-    for place, sign in expected {
-      expect picture.at(place).char == sign
+    for place, (sign, color) in expected {
+      expect (picture.at(place).char, picture.at(place).style.color) == (sign, color)
       signs_seen.add(sign)
     }
   }
@@ -316,4 +318,31 @@ test "a ball's tail is where it has just been, in its own color" {
   color = picture.at(place_at(Point { x: -12_500, y: -13_000 })).style.color
   tail = List.filled_by(6, i => dot_at(Point { x: -13_200 - 700 * i, y: -13_000 }))
   expect color == ball_color(:around_middle) and picture.dots(color) == Set.of(tail)
+}
+
+test "nothing is drawn in the color that's behind it" {
+  for game in sample() {
+    expect Picture(game)
+      .places_of(glyph => glyph.char != ' ' and glyph.style.color == glyph.style.background)
+      .is_empty()
+  }
+}
+
+test "the beetle blinks while it can't be hit, and stays hurt at the end" {
+  var blinks = Set<Bool>()
+  for game in played(u64(each(1..=3))) {
+    if game.now % 5 != 0 and not game.is_over() { continue }
+
+    picture = Picture(game)
+    is_hurt = halves_of(game.beetle.cell).any(half => picture.at(half).char is '>' | '<')
+    if game.is_over() {
+      expect is_hurt
+    } else if game.is_dazed() {
+      blinks.add(is_hurt)
+    } else {
+      expect not is_hurt
+    }
+  }
+
+  expect blinks.size == 2
 }

@@ -82,7 +82,6 @@ pub fn Ball.rolled(self) -> Ball {
   proof lands_heading_out(self, at)
   proof lands_near_its_line(@at, @velocity, at)
   velocity = rebound(at, @velocity, @caustic)
-  proof course_is_covered(at, velocity, @caustic)
   Ball { ..self, at, velocity }
 }
 

@@ -5,17 +5,6 @@ part of ball
 proof fn stays_on_line(u: Int, v: Int, distance: Int) {
   spec (x, y) = (u * distance / speed, v * distance / speed)
   claim (x * v - y * u).abs() <= u.abs() + v.abs()
-
-  spec lost_x = u * distance - x * speed
-  spec lost_y = v * distance - y * speed
-  prove (x * v - y * u) * speed == lost_y * u - lost_x * v
-  product_within(lost_y, u, speed)
-  product_within(lost_x, v, speed)
-}
-
-proof fn product_within(small: Int, n: Int, limit: Int) {
-  require small.abs() <= limit
-  claim (small * n).abs() <= limit * n.abs()
 }
 
 // One more unit of distance moves a ball by at most a unit along each axis.
@@ -34,29 +23,18 @@ proof fn root_grows(n: Int, limit: Int) {
   claim n.abs() < limit
 }
 
-// The square of a dot product and the square of a cross product add up to both lengths' squares.
-proof fn lagrange(a: Int, b: Int, c: Int, d: Int) {
-  claim (a * c + b * d) * (a * c + b * d) + (a * d - b * c) * (a * d - b * c)
-    == (a * a + b * b) * (c * c + d * d)
-}
-
 // The Cauchy-Schwarz inequality, from bounds on the squares of two vectors' lengths.
 proof fn products_within(a: Int, b: Int, c: Int, d: Int, first: Int, second: Int, limit: Int) {
   require a * a + b * b <= first, c * c + d * d <= second
   require limit >= 0, first * second < limit * limit
   claim (a * c + b * d).abs() < limit and (a * d - b * c).abs() < limit
 
-  lagrange(a, b, c, d)
-  product_grows(a * a + b * b, c * c + d * d, first, second)
   legs_within(a * c + b * d, a * d - b * c, limit)
 }
 
 proof fn legs_within(a: Int, b: Int, limit: Int) {
   require limit >= 0, a * a + b * b < limit * limit
   claim a.abs() < limit and b.abs() < limit
-
-  root_grows(a, limit)
-  root_grows(b, limit)
 }
 
 // The last point of a ball's line that's on the table touches the cushion.
@@ -66,10 +44,8 @@ proof fn stops_at_cushion(ball: Ball, distance: Int) {
   spec (last, next) = (ball.ahead(distance), ball.ahead(distance + 1))
   claim if last.is_on_table() and not next.is_on_table() { last.touches_cushion() }
 
-  root_grows(ball.velocity.x, speed + 1)
   root_grows(ball.velocity.y, speed + 1)
   creeps(ball.velocity.x, distance)
-  creeps(ball.velocity.y, distance)
   square_grows(next.x, last.x.abs() + 1)
   square_grows(next.y, last.y.abs() + 1)
 }

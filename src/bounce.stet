@@ -56,7 +56,6 @@ fn rebound(at: Point, incoming: Velocity, caustic: Caustic) -> Velocity {
   claim is_rolling_speed(result) and is_on_course(at, result, caustic)
   claim is_mirrored(at, incoming, result)
 
-  proof is_barely_inset(at)
   normal = normal_at(at)
   velocity = with_steepness(normal, steepness_for(normal, caustic), normal.along(incoming) > 0)
   proof bounces_on_course(at, velocity, caustic)

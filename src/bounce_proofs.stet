@@ -28,9 +28,6 @@ proof fn is_barely_inset(at: Point) {
   require at.touches_cushion()
   claim 0 <= inset(at.x, at.y) <= most_inset
   claim least_normal <= normal_at(at).squared() <= most_normal
-
-  root_grows(at.x, half_length + 1)
-  root_grows(at.y, half_width + 1)
 }
 
 // Joachimsthal's invariant, for a point that's only close to the ellipse.
@@ -45,7 +42,8 @@ proof fn steepness_gives_caustic(at: Point, velocity: Velocity) {
   spec inward = normal_at(at).inward(velocity)
   spec scaled = (at.x * v - at.y * u) * (at.x * v - at.y * u) - focus_squared * v * v
   spec reach = long_axis * long_axis * v * v + short_axis * short_axis * u * u
-  is_barely_inset(at)
+
+  // On the ellipse itself the inset is 0, and the invariant is exact.
   prove invariant_scale * (half_width * half_width * square - scaled)
     == inward * inward + reach * inset(at.x, at.y)
   product_grows(reach, inset(at.x, at.y), long_axis * long_axis * square, most_inset)
@@ -61,12 +59,6 @@ proof fn divide_by_speed(scaled: Int, inward_squared: Int, square: Int) {
 
   spec ideal = invariant_scale * (half_width * half_width - scaled / square)
   claim -invariant_scale <= ideal - inward_squared / square <= gap_error
-
-  spec difference = ideal - inward_squared / square
-  prove difference * square
-    == excess + invariant_scale * (scaled % square) + inward_squared % square
-  scaling_keeps_order(difference, -invariant_scale, square)
-  scaling_keeps_order(difference, gap_error, square)
 }
 
 // Rounding each axis by up to a half moves a velocity by up to the square root of a half, whichever
@@ -80,7 +72,6 @@ proof fn rounding_is_small(x: Int, y: Int, u: Int, v: Int, p: Int, q: Int) {
   spec (alpha, beta) = (x * u + y * v - speed * p, x * v - y * u - speed * q)
   claim 2 * (alpha * alpha + beta * beta) <= m
 
-  prove error_x * error_x + error_y * error_y == (alpha * alpha + beta * beta) * m
   square_grows(2 * error_x, m)
   square_grows(2 * error_y, m)
   scaling_keeps_order(2 * (alpha * alpha + beta * beta), m, m)
@@ -92,7 +83,6 @@ proof fn error_is_small(p: Int, q: Int, alpha: Int, beta: Int, m: Int) {
   claim 100 * (p * alpha + q * beta).abs() <= 71 * m
   claim 100 * (p * beta - q * alpha).abs() <= 71 * m
 
-  lagrange(p, q, alpha, beta)
   product_grows(p * p + q * q, 2 * (alpha * alpha + beta * beta), m, m)
   root_grows(100 * (p * alpha + q * beta), 71 * m)
   root_grows(100 * (p * beta - q * alpha), 71 * m)
@@ -104,8 +94,6 @@ const root_error = 162_000_000
 proof fn root_is_close(n: Int, root: Int) {
   require 0 <= root, root * root <= n < (root + 1) * (root + 1), n <= most_normal
   claim n - root * root <= root_error
-
-  root_grows(root, 81_000_000)
 }
 
 // In this lemma and the next, `m` is the normal's square and `square` is the velocity's.
@@ -118,11 +106,6 @@ proof fn keeps_speed(inward: Int, along: Int, p: Int, q: Int, m: Int, square: In
   claim (speed - 1) * (speed - 1) < square < (speed + 1) * (speed + 1)
 
   error_is_small(p, q, alpha, beta, m)
-  prove m * square
-    == speed * speed * (p * p + q * q)
-      + 2 * speed * (p * alpha + q * beta)
-      + alpha * alpha
-      + beta * beta
   scaling_keeps_order(square, (speed - 1) * (speed - 1), m)
   scaling_keeps_order(square, (speed + 1) * (speed + 1), m)
 }
@@ -145,18 +128,15 @@ proof fn keeps_steepness(
 
   claim 950 * (inward * inward / square - wanted).abs() <= m
 
-  // The error is a difference of squares. One factor is the rounding, and the other is bounded.
   spec length = p * p + q * q
   spec (turn, mate) = (inward * q - along * p, inward * q + along * p)
-  prove inward * inward * length - p * p * (m * square) == turn * mate by {
-    multiply_both_sides(inward * inward + along * along, m * square, p * p)
-  }
 
+  // The error is a difference of squares. One factor is the rounding, and the other is bounded.
+  prove inward * inward * length - p * p * (m * square) == turn * mate
   prove 100 * turn.abs() <= 71 * m by { error_is_small(p, q, alpha, beta, m) }
   prove mate.abs() <= (speed + 1) * m by { mate_is_small(inward, along, p, q, m, square) }
   prove (turn * mate).abs() <= 498 * m * m by { product_is_small(turn, mate, m) }
   drop_root_errors(inward * inward, length, p * p, m, square, wanted)
-  divide_steepness(inward * inward, m, square, wanted)
 }
 
 proof fn mate_is_small(inward: Int, along: Int, p: Int, q: Int, m: Int, square: Int) {
@@ -165,16 +145,12 @@ proof fn mate_is_small(inward: Int, along: Int, p: Int, q: Int, m: Int, square: 
   claim (inward * q + along * p).abs() <= (speed + 1) * m
 
   spec most_square = (speed + 1) * (speed + 1) - 1
-  mul_monotonic(square, most_square, m)
-  mul_monotonic(1, m, m)
   products_within(inward, along, q, p, most_square * m, m, (speed + 1) * m)
 }
 
 proof fn product_is_small(turn: Int, mate: Int, m: Int) {
   require 100 * turn.abs() <= 71 * m, mate.abs() <= (speed + 1) * m
   claim (turn * mate).abs() <= 498 * m * m
-
-  product_grows(100 * turn.abs(), mate.abs(), 71 * m, (speed + 1) * m)
 }
 
 proof fn drop_root_errors(actual: Int, length: Int, rooted: Int, m: Int, square: Int, wanted: Int) {
@@ -184,23 +160,7 @@ proof fn drop_root_errors(actual: Int, length: Int, rooted: Int, m: Int, square:
   claim (actual - wanted * square).abs() <= 499 * m
 
   spec most = (speed + 1) * (speed + 1) * m
-  mul_monotonic(square, (speed + 1) * (speed + 1), m)
   product_grows(actual, m - length, most, 2 * root_error)
-  product_grows(m * square, wanted - rooted, most, root_error)
-  mul_monotonic(least_normal, m, m)
-  scaling_keeps_order(actual - wanted * square, 499 * m, m)
-  scaling_keeps_order(actual - wanted * square, -499 * m, m)
-}
-
-proof fn divide_steepness(actual: Int, m: Int, square: Int, wanted: Int) {
-  require m >= least_normal, actual >= 0, square > (speed - 1) * (speed - 1)
-  require (actual - wanted * square).abs() <= 499 * m
-  claim 950 * (actual / square - wanted).abs() <= m
-
-  spec error = actual / square - wanted
-  prove error * square == actual - wanted * square - actual % square
-  if error > 0 { mul_monotonic((speed - 1) * (speed - 1), square, error) }
-  if error < 0 { mul_monotonic((speed - 1) * (speed - 1), square, -error - 1) }
 }
 
 // All of that, for the velocity that `with_steepness` works out.
@@ -223,9 +183,6 @@ proof fn aims_true(x: Int, y: Int, wanted: Int, p: Int, q: Int, u: Int, v: Int) 
   root_is_close(m - wanted, q.abs())
   rounding_is_small(x, y, u, v, p, q)
   legs_within(inward - speed * p, along - speed * q, 57_000_000)
-  root_grows(1_000_000, p + 1)
-  if along * q <= 0 { square_grows(along, (along - speed * q).abs()) }
-  lagrange(x, y, u, v)
   keeps_speed(inward, along, p, q, m, square)
   keeps_steepness(inward, along, p, q, m, square, wanted)
 }

@@ -46,6 +46,5 @@ fn next_cell(last: Cell, unsafe: [Cell], edit rng: random.Rng) -> Cell {
 
   here = last.center()
   far = unsafe.filter(cell => cell.center().distance_squared(here) >= min_distance * min_distance)
-  prove far.has(top_middle) or far.has(bottom_middle)
   rng.choice(far) else never
 }

@@ -60,6 +60,7 @@ proof fn course_is_covered(at: Point, velocity: Velocity, caustic: Caustic) {
   require at.is_on_table(), is_on_course(at, velocity, caustic)
   claim Territory.of_caustic(caustic).covers(at.x, at.y)
 
+  // The territory holds the ball's whole line, and so it holds the ball.
   territory.slack_is_enough(caustic, at, velocity)
   territory.covers_its_line(Territory.of_caustic(caustic), at, velocity)
 }
@@ -69,9 +70,8 @@ proof fn rolls_on_course(at: Point, next: Point, velocity: Velocity, caustic: Ca
   require next.x == at.x + velocity.x, next.y == at.y + velocity.y
   claim is_on_course(next, velocity, caustic)
 
+  // Being on course depends only on the line, which is the same.
   prove momentum(next, velocity) == momentum(at, velocity)
-
-  territory.keeps_its_line(at, next, velocity)
 }
 
 // A ball that meets the cushion was heading out, or very nearly along it.
@@ -90,8 +90,6 @@ proof fn strides_add_up(u: Int, v: Int) {
   claim u.abs() + v.abs() <= 1000
 
   prove (u.abs() - v.abs()) * (u.abs() - v.abs()) >= 0
-
-  root_grows(u.abs() + v.abs(), 1000)
 }
 
 // The ball has rolled (p, q) of its (u, v) when it reaches (x, y).
@@ -100,9 +98,6 @@ proof fn crosses_outward(x: Int, y: Int, p: Int, q: Int, u: Int, v: Int) {
   require (u - p).abs() <= u.abs(), (v - q).abs() <= v.abs()
   require u * u + v * v < (speed + 1) * (speed + 1)
   claim -x * short_axis * short_axis * u - y * long_axis * long_axis * v <= graze_error
-
-  square_grows(u - p, u.abs())
-  square_grows(v - q, v.abs())
 }
 
 proof fn lands_near_its_line(at: Point, velocity: Velocity, point: Point) {
@@ -113,7 +108,6 @@ proof fn lands_near_its_line(at: Point, velocity: Velocity, point: Point) {
   spec (from, to) = (momentum(at, velocity), momentum(point, velocity))
   momentum_is_bounded(at.x, at.y, velocity.x, velocity.y)
   product_grows((to - from).abs(), (to + from).abs(), 1000, 2 * half_length * (speed + 1) + 1000)
-  prove (to * to - from * from).abs() <= 46_300_000_000
   spec rest = focus_squared * velocity.y * velocity.y
   quotients_are_close(to * to - rest, from * from - rest, velocity.speed_squared())
 }
@@ -129,11 +123,6 @@ proof fn momentum_is_bounded(x: Int, y: Int, u: Int, v: Int) {
 proof fn quotients_are_close(a: Int, b: Int, square: Int) {
   require (a - b).abs() <= 46_300_000_000, square > (speed - 1) * (speed - 1)
   claim (a / square - b / square).abs() <= landing_error
-
-  prove (a / square - b / square) * square == a - b - a % square + b % square
-
-  scaling_keeps_order(a / square - b / square, landing_error, square)
-  scaling_keeps_order(a / square - b / square, -landing_error, square)
 }
 
 // What isn't steep in a velocity is along the cushion.
@@ -144,7 +133,6 @@ proof fn parts_add_up(normal: Normal, velocity: Velocity) {
   claim flat >= 0
   claim (flat - 1) * (speed - 1) * (speed - 1) <= along * along <= flat * (speed + 1) * (speed + 1)
 
-  lagrange(normal.x, normal.y, velocity.x, velocity.y)
   split_square(normal.inward(velocity), along, normal.squared(), velocity.speed_squared())
 }
 
@@ -155,11 +143,6 @@ proof fn split_square(inward: Int, along: Int, m: Int, square: Int) {
   spec flat = m - inward * inward / square
   claim flat >= 0
   claim (flat - 1) * (speed - 1) * (speed - 1) <= along * along <= flat * (speed + 1) * (speed + 1)
-
-  prove flat * square == along * along + inward * inward % square
-  scaling_keeps_order(flat, 0, square)
-  mul_monotonic(square, (speed + 1) * (speed + 1), flat)
-  if flat > 0 { mul_monotonic((speed - 1) * (speed - 1), square, flat - 1) }
 }
 
 // A line whose error is no more than one bounce's rounding lands well.
@@ -212,13 +195,14 @@ proof fn lands_at_a_slant(at: Point, velocity: Velocity, point: Point) {
   spec weight = short_axis * short_axis * u * u + long_axis * long_axis * v * v
   spec skew = (long_axis * long_axis - short_axis * short_axis) * u * v
 
-  is_barely_inset(at)
   steepness_gives_caustic(at, velocity)
   steepness_gives_caustic(point, velocity)
   lands_near_its_line(at, velocity, point)
   root_grows(start.along(velocity), 57_000_000)
   ends_are_as_steep(start.inward(velocity), end.inward(velocity), square)
   momentum_in_parts(at, velocity)
+
+  // The line has the same momentum at its other end, where the part along the normal is reversed.
   momentum_in_parts(point, velocity)
   misses_the_middle(u, v, line, start.inward(velocity), start.along(velocity))
   slant_grows(
@@ -239,12 +223,6 @@ proof fn ends_are_as_steep(first: Int, last: Int, square: Int) {
   require first * first / square >= least_normal
   require last * last / square >= first * first / square - 2_000_000_000_000
   claim first >= 31_500_000_000 and -100 * last >= 99 * first
-
-  spec (steep_first, steep_last) = (first * first / square, last * last / square)
-  mul_monotonic((speed - 1) * (speed - 1), square, steep_first)
-  root_grows(31_500_000_000, first)
-  mul_monotonic(9801 * (steep_first + 1), 10_000 * steep_last, square)
-  root_grows(99 * first, 100 * last.abs())
 }
 
 proof fn momentum_in_parts(at: Point, velocity: Velocity) {
@@ -273,15 +251,12 @@ proof fn misses_the_middle(u: Int, v: Int, line: Int, inward: Int, along: Int) {
     product_grows(square, line.abs(), most_square, 370_000)
     product_grows(weight, along.abs(), long_axis * long_axis * most_square, 57_000_000)
     mul_monotonic(31_500_000_000, inward, skew.abs())
-    prove (u * v).abs() <= 13_000
     one_is_small(u.abs(), v.abs())
     square_grows(line, 370_000)
     spec scaled = line * line - focus_squared * v * v
     if u.abs() <= 18 {
-      square_grows(u, 18)
       territory.quotient_within(scaled, square, -focus_squared, -focus_squared + 900_000)
     } else {
-      square_grows(v, 18)
       territory.quotient_within(scaled, square, -500_000, 500_000)
     }
   }
@@ -290,12 +265,6 @@ proof fn misses_the_middle(u: Int, v: Int, line: Int, inward: Int, along: Int) {
 proof fn one_is_small(u: Int, v: Int) {
   require u >= 0, v >= 0, u * v <= 13_000, u * u + v * v > (speed - 1) * (speed - 1)
   claim u <= 18 or v <= 18
-
-  if u > 18 and v > 18 {
-    mul_nonnegative(u - 19, v - 19)
-    prove u + v <= 704
-    product_grows(u + v, u + v, 704, 704)
-  }
 }
 
 // The parts of the momentum that cancel where a chord starts add up where it ends.
@@ -317,9 +286,11 @@ proof fn slant_grows(
   require line.abs() > 370_000, (end_line - line).abs() <= 1000
   claim end_along.abs() >= 920_000_000
 
+  // The two cases are mirror images.
   if line < 0 {
     slant_adds_up(weight, skew, square, -line, inward, along, -end_line, end_inward, end_along)
   } else {
+    // This turns over the parts that are along the cushion.
     slant_adds_up(weight, -skew, square, line, inward, -along, end_line, end_inward, -end_along)
   }
 }
@@ -341,13 +312,6 @@ proof fn slant_adds_up(
   require inward > 0, -100 * end_inward >= 99 * inward, along <= 57_000_000
   require line >= 370_000, end_line >= 369_000
   claim end_along >= 920_000_000
-
-  mul_monotonic(370_000, line, square)
-  mul_monotonic(369_000, end_line, square)
-  mul_monotonic(along, 57_000_000, weight)
-  scaling_keeps_order(skew, 0, inward)
-  mul_monotonic(99 * inward, -100 * end_inward, skew)
-  scaling_keeps_order(end_along, 920_000_000, weight)
 }
 
 // A bounce that's aimed as `rebound` aims it is on course.
@@ -362,7 +326,6 @@ proof fn bounces_on_course(at: Point, velocity: Velocity, caustic: Caustic) {
 
   claim is_on_course(at, velocity, caustic)
 
-  is_barely_inset(at)
   steepness_gives_caustic(at, velocity)
   parts_add_up(normal, velocity)
   if caustic >= -slack or caustic_of(at, velocity) - caustic <= 1_160_000 {

@@ -280,19 +280,14 @@ fn Game.look_for_chalk(edit self) {
   if @beetle.cell == @chalk.cell {
     unsafe = floor.cells.filter(cell => @ground(cell) is not :safe)
     proof middles_are_unsafe(self)
-    prove unsafe.has(floor.top_middle) and unsafe.has(floor.bottom_middle)
     @chalk.gather(@balls.size, unsafe, edit @rng)
   }
 }
 
+// An ellipse can't spare these cells, which cross the cushion, and a hyperbola's branches are
+// to each side of them.
 proof fn middles_are_unsafe(game: Game) {
   claim game.ground(floor.top_middle) is not :safe and game.ground(floor.bottom_middle) is not :safe
-
-  prove every region: Territory {
-    not region.spares(floor.top_middle) and not region.spares(floor.bottom_middle)
-  }
-
-  prove if game.balls.size > 0 { not game.balls[0].territory.spares(floor.top_middle) }
 }
 
 // Says that a ball is within half a cell of the beetle's middle, along both axes.

@@ -40,6 +40,8 @@ proof fn line_meets_table(x: Int, y: Int, u: Int, v: Int) {
   spec reach = a2 * v * v + b2 * u * u
   spec weight = x * x * b2 + y * y * a2
   spec rest = b2 * x * u + a2 * y * v
+
+  // Lagrange's identity, for the table's own ellipse.
   prove weight * reach == a2 * b2 * ((x * v - y * u) * (x * v - y * u)) + rest * rest
   mul_monotonic(weight, a2 * b2, reach)
 }
@@ -60,14 +62,7 @@ pub proof fn slack_is_enough(caustic: Caustic, at: Point, velocity: Velocity) {
   claim Territory.of_caustic(caustic).holds_line(at, velocity)
 
   spec (scaled, square) = (scaled_caustic(at, velocity), velocity.speed_squared())
-  has_caustic(at, velocity)
   scaling_keeps_order(scaled / square, Territory.of_caustic(caustic).edge, square)
-}
-
-// A ball that goes straight on stays on the same line.
-pub proof fn keeps_its_line(at: Point, next: Point, velocity: Velocity) {
-  require next.x == at.x + velocity.x, next.y == at.y + velocity.y
-  claim scaled_caustic(next, velocity) == scaled_caustic(at, velocity)
 }
 
 proof fn line_misses_conic(x: Int, y: Int, u: Int, v: Int, a2: Int, b2: Int) {

@@ -44,6 +44,8 @@ fn is_rolling_speed(velocity: Velocity) -> Bool {
 
 // Returns a ball's velocity along an axis.
 pub fn toward(direction: Direction) -> Velocity {
+  claim result.x == 700 * direction.across and result.y == 700 * direction.downward
+
   Velocity { x: direction.across * speed, y: direction.downward * speed }
 }
 

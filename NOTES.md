@@ -21,5 +21,6 @@ The brief leaves these open. Each has the answer that the game uses today.
 - A shove reaches three and a half cells, and takes the nearest ball, or the older of two that are as near. A ball that's exactly diagonal goes left or right. After any shove, even a miss, the next has to wait 12 ticks.
 - The beetle walks at most one cell every 2 ticks, and can't be hit for 2 seconds after a hit.
 - The first ball is the same in every game, and circles the beetle. The rest set off from a random place by the cushion. The wait from one's entry to the next announcement grows from 3 seconds to 11.
+- Only a ball can hide a countdown. It's drawn over the chalk, the tails and half of the beetle.
 - A window that's too small for the table pauses the game.
 - A new piece of chalk is at least 7 cells from the last, on a cell that isn't safe at that moment. It stays there even if a shove then makes the cell safe.

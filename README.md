@@ -22,16 +22,35 @@ A ball in an ellipse keeps to a territory. It either circles an empty middle (`â
 - Chalk is worth 1 point. If you've touched a refuge since the last piece, it's worth 1 more for each ball.
 
 ## What's proved
-- No point of a cell that the game calls safe is in the territory of any ball, in play or announced. After the next tick no ball is on that cell, and a beetle that's there has lost no life.
-- A ball is always on the table and in its territory, which only a shove changes. That's proved outright for straight rolling and for shoves. The angle of a bounce is worked out in floating point, so there the rule is checked at every bounce, and a failure would be a panic.
-- Each ball rolls as it would alone, and goes straight on unless that would take it off the table.
-- A ball enters exactly 75 ticks after it's announced, just as it was announced, and at no other time.
-- A tick takes at most one life, and only if a ball is in the beetle's cell, just before or after it rolls.
-- A shove that's ready turns one ball if any is in reach, leaves the others alone, and marks that ball's new territory for shading.
+**Balls**
+- A ball is always on the table and in its territory, which only a shove changes. Rolling and bouncing never panic, however long they go on.
+- Each ball rolls as it would alone, at a steady speed, and goes straight on unless that would take it off the table.
+- Then it bounces at the cushion, on its own line, and no more than one tick's roll ahead. The first two hold to within a 2,000th of a cell along each axis.
+- It leaves heading inward, within 6 degrees of a mirror's bounce, or 0.6 degrees if it came in at 45. The exception is a graze, which comes and goes at under 10 degrees to the cushion. The tighter bounds in NOTES.md are only tested.
+- A ball enters exactly 75 ticks after it's announced, just as it was announced, and at no other time. The next announcement comes 75 to 275 ticks after that.
+
+**Safety**
+- No point of a cell that the game calls safe is in the territory of any ball, in play or announced. Every other cell is reached by a territory, at least on its rim.
+- After the next tick no ball is on a cell that was safe, and a beetle that's there has lost no life.
+- A tick takes one life if a ball is in the beetle's cell, just before or after it rolls, and the last hit was at least 50 ticks ago. Otherwise it takes none.
+
+**Shoves and chalk**
+- A shove that's ready turns the nearest ball within three and a half cells, if there is one, and leaves the others alone. The ball goes along the axis that leads away from the beetle fastest. The next shove has to wait 12 ticks.
+- There's always a place for a new piece of chalk, at least 7 cells from the last and not safe.
+
+**The picture**
+- A cell is given the safe color and the dot just when it's safe, `Ã—` just when it's closing, and shading just when the new territory of a ball that was just shoved reaches it.
+- Every ball has a ball's sign in the picture, on one of the two characters for its cell, and only another ball can hide it.
+
+The proofs stop at the picture. Laying out its floor, and copying it to the terminal, are only tested.
 
 ## What's only tested
-- That a bounce is a mirror's, and passes its check.
-- That every cell that the territories spare is called safe, and that a ball in your cell does take a life.
-- Which ball a shove picks and which way it goes, walking, chalk and the score.
-- The keys and the drawing, including that the dots and the shading land on the right cells.
+- That the screen shows the picture, with no ball where there is none, and the right sign and color for each.
+- The countdown, the dotted path, the ring, the arrow, the tails, the cushion, the status line and the advice.
+- That a tick lasts a 25th of a second, and what each key does.
+- That a ball never sticks to the cushion, that the wait between balls grows, and how long the shading lasts.
+- Walking and the score. Each step is proved to be one cell, and each piece to score what it's worth, but not how the game calls on them.
 - That herding pays: a bot that herds outscores one that only shelters, which outscores one that only runs.
+
+## What's checked at run time
+A new ball's place and angle come from sines and cosines, which the prover can't follow. So each one is checked to be on the table and at the right speed, and a failure would be a panic. It starts a tenth of a cell inside the cushion, where rounding moves it by under a 2,000th, and tests try many places and angles.

@@ -24,7 +24,7 @@ pub data Territory { edge: Caustic } where edge > -focus_squared
 
 pub type Shape = around_middle | between_ends | whole_table
 
-// Rounding a bounce to whole numbers moves a line's k by less than 1,400,000. A territory is made
+// Rounding a bounce to whole numbers moves a line's k by up to about 1,200,000. A territory is made
 // wider than its caustic by this much, which is typically a twentieth of a cell, to allow for that.
 pub const slack = 2_000_000
 

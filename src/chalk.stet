@@ -29,6 +29,7 @@ pub fn Chalk.note_shelter(edit self) { @has_sheltered = true }
 pub fn Chalk.gather(edit self, ball_count: Size, unsafe: [Cell], edit rng: random.Rng) {
   proved require unsafe.has(top_middle) and unsafe.has(bottom_middle)
   claim unsafe.has(@cell)
+  claim @cell.center().distance_squared((old @cell).center()) >= 14_000 * 14_000
   claim @score == old @score + if old @has_sheltered { 1 + ball_count } else { 1 }
   claim not @has_sheltered
 

@@ -1,7 +1,8 @@
 // These tests read the drawn characters back as a player would. They work out where things belong
 // without the canvas's own arithmetic, so a slip in that shows here.
+import colors { ColorSupport }
 import random
-import extra/tui { Frame }
+import extra/tui { Frame, Run }
 
 // A character's column and row. The middle cell is columns 36 and 37 of row 10.
 type Place = (Int, Int)
@@ -17,14 +18,22 @@ fn halves_of(cell: Cell) -> [Place; 2] {
 data Glyph { char: Char, style: Style }
 type Picture { rows: List<List<Glyph>> }
 
-fn Picture.new(game: Game) -> Picture {
+fn Picture.new(game: Game, palette: ColorSupport = :ansi256) -> Picture {
   var frame = Frame.new((74, 21))
   draw(game).show(edit frame)
   Picture {
-    rows: frame.runs().map(runs => {
-      runs.flat_map(run => run.text.char_list().map(char => Glyph { char, style: run.style }))
-    }),
+    rows: frame.runs().map(runs => runs.flat_map(run => {
+      style = as_sent(run.style, palette)
+      run.text.char_list().map(char => Glyph { char, style })
+    })),
   }
+}
+
+// Returns the style that a terminal is sent. One that has only 16 colors gets the nearest of those.
+fn as_sent(style: Style, palette: ColorSupport) -> Style {
+  sent = tui.format_runs([Run { text: "x", style }], palette)
+  (codes, _) = sent.trim_prefix("\x1b[").cut('m')
+  if sent == "x" { Style {} } else { Style {}.after_codes(codes) }
 }
 
 fn Picture.at(self, place: Place) -> Glyph { @rows[place.1][place.0] }
@@ -271,6 +280,25 @@ test "no two kinds of floor or of ball have the same color" {
   floors = [plain_felt, safe_felt, closing_felt].map(felt => felt.background)
   colors = floors + Shape.all.map(shade_color) + Shape.all.map(ball_color)
   expect colors.all(color => colors.count(other => other == color) == 1)
+}
+
+test "in 16 colors, the floor that the first ball will take is marked so that it can be seen" {
+  glyph = Picture(Game(1), :ansi16).at(halves_of(Cell { column: 0, row: -7 })[0])
+  expect glyph.char == '×' and glyph.style.color != glyph.style.background
+}
+
+test "in 16 colors, a ball that's shoved around the middle isn't shaded like the refuge" {
+  var game = Game(1)
+  while game.aim()?.direction != :right {
+    if game.beetle.cell.row > -5 and game.now % 2 == 0 { game.walk(:up) }
+    game.tick()
+  }
+
+  game.shove()
+  picture = Picture(game, :ansi16)
+  (refuge, shaded) = (picture.at((36, 10)), picture.at((36, 18)))
+  expect (refuge.char, shaded.char) == ('·', '░')
+  expect shaded.style.background != refuge.style.background
 }
 
 test "the ring is three and a half cells from the beetle, and is gone while a shove has to wait" {

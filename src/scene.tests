@@ -276,10 +276,33 @@ test "each cell has the color and the pattern of its kind of floor" {
   expect patterns_seen.size == 4
 }
 
-test "no two kinds of floor or of ball have the same color" {
-  floors = [plain_felt, safe_felt, closing_felt].map(felt => felt.background)
-  colors = floors + Shape.all.map(shade_color) + Shape.all.map(ball_color)
-  expect colors.all(color => colors.count(other => other == color) == 1)
+const palettes = [ColorSupport.ansi16, :ansi256]
+
+fn floor_colors() -> List<Color> {
+  [plain_felt, safe_felt, closing_felt].map(felt => felt.background) + Shape.all.map(shade_color)
+}
+
+test "no two kinds of floor or of ball have the same color, in any palette" {
+  palette = each(palettes)
+  sent = (floor_colors() + Shape.all.map(ball_color)).map(
+    color => as_sent(Style { color }, palette).color
+  )
+  expect sent.all(color => sent.count(other => other == color) == 1)
+}
+
+test "every kind of floor shows its pattern, and the cushion and any dots, in any palette" {
+  palette = each(palettes)
+  felt = each([plain_felt, safe_felt, closing_felt] + Shape.all.map(shaded_felt))
+  var picture = Canvas(_ => felt), frame = Frame.new((74, 21))
+  for at, color in [ring_color, warning_color] + Shape.all.map(ball_color) {
+    picture.dot(Point { x: 2000 * at, y: 0 }, color)
+  }
+
+  picture.show(edit frame)
+  for run in frame.runs().join([]) {
+    style = as_sent(run.style, palette)
+    expect run.text.is_blank() or style.color != style.background
+  }
 }
 
 test "in 16 colors, the floor that the first ball will take is marked so that it can be seen" {

@@ -1,4 +1,7 @@
 // How a game looks on the table.
+//
+// A terminal with 16 colors is sent the nearest of those, so the colors here are picked to stay
+// apart even then.
 import math { tau }
 import extra/tui { Color, Style }
 import ./ball { Ball, nearest, toward }
@@ -16,12 +19,12 @@ table ball_char(shape: Shape) -> Char {
 
 table ball_color(shape: Shape) -> Color {
   :around_middle => :numbered(123)
-  :between_ends  => :numbered(218)
+  :between_ends  => :numbered(219)
   :whole_table   => :numbered(203)
 }
 
 table shade_color(shape: Shape) -> Color {
-  :around_middle => :numbered(24)
+  :around_middle => :numbered(18)
   :between_ends  => :numbered(53)
   :whole_table   => :numbered(52)
 }
@@ -35,7 +38,7 @@ table arrow(direction: Direction) -> Char {
 
 const plain_felt = Felt { background: :numbered(22) }
 const safe_felt = Felt { background: :numbered(29), color: :numbered(121), pattern: ['·', ' '] }
-const closing_felt = Felt { background: :numbered(58), color: :numbered(136), pattern: ['×', ' '] }
+const closing_felt = Felt { background: :numbered(238), color: :numbered(136), pattern: ['×', ' '] }
 const warning_color = Color.numbered(226)
 const ring_color = Color.numbered(172)
 const chalk_style = Style { color: :numbered(27), background: :numbered(231), bold: true }

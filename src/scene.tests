@@ -379,6 +379,33 @@ test "nothing is drawn in the color that's behind it" {
   }
 }
 
+// Returns one of the 256 colors in Oklab, where distance is how different two colors look.
+fn look_of(color: Color) -> (F64, F64, F64) {
+  :numbered(number) = color else panic("the table is drawn in numbered colors")
+  levels: [u8; 6] = [0, 95, 135, 175, 215, 255]
+  n = Int(number)
+  if n >= 232 {
+    gray = u8(8 + 10 * (n - 232))
+    return colors.rgb(gray, gray, gray).to_oklab()
+  }
+
+  colors.rgb(levels[(n - 16) / 36], levels[(n - 16) / 6 % 6], levels[(n - 16) % 6]).to_oklab()
+}
+
+// Black and white are 1 apart.
+fn Glyph.stands_out(self) -> Bool {
+  (ink, behind) = (look_of(@style.color), look_of(@style.background))
+  (ink.0 - behind.0).hypot(ink.1 - behind.1).hypot(ink.2 - behind.2) > 0.25
+}
+
+test "a ball can be seen as it rolls over the chalk" {
+  var game = Game(1)
+  while not game.balls.any(ball => game.chalk.cell.has(ball.at)) { game.tick() }
+  picture = Picture(game)
+  glyphs = halves_of(game.chalk.cell).map(half => picture.at(half))
+  expect glyphs.any(glyph => glyph.is_ball() and glyph.stands_out())
+}
+
 test "the beetle blinks while it can't be hit, and stays hurt at the end" {
   var blinks = Set<Bool>()
   for game in played(u64(each(1..=3))) {

@@ -3,6 +3,7 @@
 import colors { ColorSupport }
 import random
 import extra/tui { Frame, Run }
+import ./game { Aim }
 
 // A character's column and row. The middle cell is columns 36 and 37 of row 10.
 type Place = (Int, Int)
@@ -404,6 +405,52 @@ test "a ball can be seen as it rolls over the chalk" {
   picture = Picture(game)
   glyphs = halves_of(game.chalk.cell).map(half => picture.at(half))
   expect glyphs.any(glyph => glyph.is_ball() and glyph.stands_out())
+}
+
+// Returns the cells where a ball or the arrow has something other than floor under it.
+fn overlaps(game: Game) -> List<Cell> {
+  var points = game.balls.map(ball => ball.at)
+  var cells: List<Cell> = [game.chalk.cell, game.beetle.cell]
+  if game.aim() is some(Aim { index, direction }) {
+    points.push(
+      points[index].moved(2000 * direction.across, 2000 * direction.downward) else points[index]
+    )
+  }
+
+  if game.announced is some(next) {
+    cells.extend(floor.cells.filter(cell => cell.has(next.ball.at)))
+  }
+
+  cells.filter(cell => points.any(point => cell.has(point)))
+}
+
+test "every ball and arrow stands out in any palette, whatever it's drawn over" {
+  var moments = sample(), covered = Set<Text>()
+  for seed in 1..=20 {
+    for game in played(u64(seed)) {
+      cell = overlaps(game).first() else continue
+      moments.push(game)
+      covered.add(
+        if cell == game.chalk.cell {
+          "chalk"
+        } else if cell == game.beetle.cell {
+          "beetle"
+        } else {
+          "countdown"
+        }
+      )
+    }
+  }
+
+  expect covered.size == 3
+  for game in moments {
+    for glyph in Picture(game).rows.join([]) {
+      if not glyph.is_ball() and glyph.char is not '←'..='↓' { continue }
+
+      reduced = as_sent(glyph.style, :ansi16)
+      expect glyph.stands_out() and reduced.color != reduced.background
+    }
+  }
 }
 
 test "the beetle blinks while it can't be hit, and stays hurt at the end" {

@@ -20,7 +20,8 @@ const dot_bits = [[0x01, 0x08], [0x02, 0x10], [0x04, 0x20], [0x40, 0x80]]
 // How one cell of felt looks. `pattern` has two characters, and tells felts apart without color.
 pub data Felt { background: Color, color: Color = :usual, pattern: [Char; 2] = [' ', ' '] }
 
-type Tile { char: Char, style: Style, is_cushion: Bool = false }
+// `felt` is the color of the tile's cell, whatever has been drawn over it.
+type Tile { char: Char, style: Style, felt: Color, is_cushion: Bool = false }
 type Material = felt | cushion | outside
 
 pub type Canvas { tiles: List<Tile> } where tiles.size == columns * rows
@@ -42,7 +43,9 @@ pub fn Canvas.new(felt_of: fn(Cell) -> Felt) -> Canvas {
 // Returns the left or right half of a cell. The cushion is drawn in half blocks, to look rounder.
 fn tile_of(cell: Cell, half: Int, felt: Felt) -> Tile {
   on_felt = Style { color: felt.color, background: felt.background }
-  if cell.is_floor() { return Tile { char: felt.pattern[half], style: on_felt } }
+  if cell.is_floor() {
+    return Tile { char: felt.pattern[half], style: on_felt, felt: felt.background }
+  }
 
   center = cell.center()
   x = center.x + (2 * half - 1) * half_cell / 2
@@ -55,7 +58,12 @@ fn tile_of(cell: Cell, half: Int, felt: Felt) -> Tile {
     else => ' '
   }
 
-  Tile { char, style: Style { color: wood, background }, is_cushion: char != ' ' }
+  Tile {
+    char,
+    style: Style { color: wood, background },
+    felt: felt.background,
+    is_cushion: char != ' ',
+  }
 }
 
 fn material(x: Int, y: Int) -> Material {
@@ -101,7 +109,7 @@ pub fn Canvas.mark(edit self, point: Point, char: Char, color: Color, background
 
   edit tile = @tile_at(point)
   tile.char = char
-  tile.style = Style { color, background: background else tile.style.background, bold: true }
+  tile.style = Style { color, background: background else tile.felt, bold: true }
 }
 
 // Draws one of the eight dots of a braille character, and keeps any others that it has.
@@ -121,7 +129,9 @@ pub fn Canvas.dot(edit self, point: Point, color: Color) {
 pub fn Canvas.fill(edit self, cell: Cell, chars: [Char; 2], style: Style) {
   center = cell.center()
   for half, char in chars {
-    @tile_at(Point { x: center.x + (half - 1) * half_cell, y: center.y }) = Tile { char, style }
+    edit tile = @tile_at(Point { x: center.x + (half - 1) * half_cell, y: center.y })
+    tile.char = char
+    tile.style = style
   }
 }
 

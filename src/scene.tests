@@ -124,7 +124,14 @@ test "a life is only lost to a ball that's seen in the beetle's cell, just befor
     halves = halves_of(after.beetle.cell)
     expect [before, after].any(game => halves.any(half => Picture(game).at(half).is_ball()))
     expect halves.all(half => Picture(before).at(half).style.background != safe_felt.background)
-    expect halves.all(half => Picture(after).at(half).style.background is :numbered(196 | 214))
+    for half in halves {
+      glyph = Picture(after).at(half)
+      if glyph.is_ball() {
+        expect glyph.style.background == expected_look(after, after.beetle.cell).0
+      } else {
+        expect glyph.style.background is :numbered(196 | 214)
+      }
+    }
   }
 
   expect hits == 3

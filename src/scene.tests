@@ -370,6 +370,20 @@ test "the arrow is a cell from the ball that a shove turns, and points the way t
   expect arrows_seen.size == 4
 }
 
+test "a ball that would be shoved at the cushion beside it has an arrow too" {
+  var game = Game(1)
+  for direction in List.filled(10, Direction.left) + List.filled(4, Direction.up) {
+    game.walk(direction)
+    game.tick()
+    game.tick()
+  }
+
+  // The first ball enters just under the cushion, and rolls by above the beetle.
+  while game.aim() is none { game.tick() }
+  expect game.aim()?.direction == :up and game.balls[0].at.moved(0, -2000) is none
+  expect Picture(game).places_of(glyph => glyph.char == '↑').size == 1
+}
+
 test "a ball's tail is where it has just been, in its own color" {
   var game = Game(1)
   for _ in 0..90 { game.tick() }

@@ -3,7 +3,6 @@
 import colors { ColorSupport }
 import random
 import extra/tui { Frame, Run }
-import ./game { Aim }
 
 // A character's column and row. The middle cell is columns 36 and 37 of row 10.
 type Place = (Int, Int)
@@ -51,6 +50,8 @@ fn Picture.places_of(self, is_wanted: fn(Glyph) -> Bool) -> Set<Place> {
 }
 
 fn Glyph.is_ball(self) -> Bool { @char is '●' | '◆' | '✱' }
+
+fn Glyph.is_arrow(self) -> Bool { @char is '←'..='↓' }
 
 fn way_to_chalk(game: Game) -> Direction {
   Direction.all.min_by(way => {
@@ -348,26 +349,37 @@ test "the ring is three and a half cells from the beetle, and is gone while a sh
   }
 }
 
-test "the arrow is a cell from the ball that a shove turns, and points the way that it then goes" {
+test "there's an arrow just when a shove would turn a ball, a cell from it the way it then goes" {
   var arrows_seen = Set<Char>()
   for before in [u64(1), 2, 3, 4].flat_map(seed => played(seed)) {
-    if before.aim() is none { continue }
+    if before.aim() is none and before.now % 23 != 0 { continue }
+
+    picture = Picture(before)
+    arrows = picture.places_of(glyph => glyph.is_arrow())
+    aim = before.aim() else {
+      expect arrows.is_empty()
+      continue
+    }
 
     var after = copy before
     after.shove()
-    ball = after.balls[(before.aim() else continue).index]
+    ball = after.balls[aim.index]
     (x, y) = (ball.velocity.x.sign(), ball.velocity.y.sign())
-    place = place_at(ball.at.moved(2000 * x, 2000 * y) else continue)
-    Glyph { char, style } = Picture(before).at(place)
-    if Glyph { char, style }.is_ball() or char.is_digit() { continue }
-    if halves_of(before.beetle.cell).has(place) { continue }
+    place = place_at(beside(ball, aim.direction))
+    Glyph { char, style } = picture.at(place)
+    if picture.at(place).is_ball() or char.is_digit() { continue }
 
+    expect arrows == Set.of([place])
     expect char == if x < 0 { '←' } else if x > 0 { '→' } else if y < 0 { '↑' } else { '↓' }
     expect style.color == ball_color(ball.territory.shape())
     arrows_seen.add(char)
   }
 
   expect arrows_seen.size == 4
+}
+
+fn beside(ball: Ball, way: Direction) -> Point {
+  Point { x: ball.at.x + 2000 * way.across, y: ball.at.y + 2000 * way.downward }
 }
 
 test "a ball that would be shoved at the cushion beside it has an arrow too" {
@@ -432,12 +444,7 @@ test "a ball can be seen as it rolls over the chalk" {
 fn overlaps(game: Game) -> List<Cell> {
   var points = game.balls.map(ball => ball.at)
   var cells: List<Cell> = [game.chalk.cell, game.beetle.cell]
-  if game.aim() is some(Aim { index, direction }) {
-    points.push(
-      points[index].moved(2000 * direction.across, 2000 * direction.downward) else points[index]
-    )
-  }
-
+  if game.aim() is some(aim) { points.push(beside(game.balls[aim.index], aim.direction)) }
   if game.announced is some(next) {
     cells.extend(floor.cells.filter(cell => cell.has(next.ball.at)))
   }
@@ -466,7 +473,7 @@ test "every ball and arrow stands out in any palette, whatever it's drawn over" 
   expect covered.size == 3
   for game in moments {
     for glyph in Picture(game).rows.join([]) {
-      if not glyph.is_ball() and glyph.char is not '←'..='↓' { continue }
+      if not glyph.is_ball() and not glyph.is_arrow() { continue }
 
       reduced = as_sent(glyph.style, :ansi16)
       expect glyph.stands_out() and reduced.color != reduced.background

@@ -106,11 +106,12 @@ fn draw_reach(edit picture: Canvas, center: Point) {
   }
 }
 
-// Points the way that a shove would send the ball, in the color that the ball would then have.
+// Points the way that a shove would send the ball, in the color that the ball would then have. If
+// the ball is by the cushion, the arrow may be on it.
 fn draw_aim(edit picture: Canvas, ball: Ball, direction: Direction) {
   shape = Ball(ball.at, toward(direction)).territory.shape()
   (x, y) = (direction.across * floor.cell_size, direction.downward * floor.cell_size)
-  if ball.at.moved(x, y) is some(point) { picture.mark(point, arrow(direction), ball_color(shape)) }
+  picture.mark(Point { x: ball.at.x + x, y: ball.at.y + y }, arrow(direction), ball_color(shape))
 }
 
 // Dots the start of an announced ball's path.

@@ -378,6 +378,20 @@ test "there's an arrow just when a shove would turn a ball, a cell from it the w
   expect arrows_seen.size == 4
 }
 
+test "the picture has room for the arrow, wherever a ball touches the cushion" {
+  direction = each(Direction.all)
+  for step in 0..72 {
+    angle = F64(step) * tau / 72.0
+    at = Point { x: nearest(32_999.0 * angle.cos()), y: nearest(18_499.0 * angle.sin()) }
+    ball = Ball(at, toward(:right))
+    var picture = Canvas(_ => plain_felt), frame = Frame.new((74, 21))
+    draw_aim(edit picture, ball, direction)
+    picture.show(edit frame)
+    (column, row) = place_at(beside(ball, direction))
+    expect frame.text().lines()[row].char_list()[column] == arrow(direction)
+  }
+}
+
 fn beside(ball: Ball, way: Direction) -> Point {
   Point { x: ball.at.x + 2000 * way.across, y: ball.at.y + 2000 * way.downward }
 }

@@ -245,6 +245,9 @@ pub fn Game.tick(edit self) {
     @lives == old @lives and @dazed_until == old @dazed_until
   }
 
+  // Nothing but time ends the wait between shoves.
+  claim @next_shove_at == old @next_shove_at
+
   @now += 1
 
   // This looks both before and after the balls roll, or the beetle could swap cells with one.

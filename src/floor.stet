@@ -80,7 +80,8 @@ pub const top_middle = Cell { column: 0, row: -last_row }
 pub const bottom_middle = Cell { column: 0, row: last_row }
 
 // The prover doesn't look inside the list, so its type says what the proofs need.
-pub type Cells = List<Cell> where it.has(top_middle) and it.has(bottom_middle)
+pub type Cells = List<Cell>
+  where it.has(top_middle) and it.has(bottom_middle) and it.all(cell => cell.is_floor())
 
 pub const cells: Cells = list_floor()
 

@@ -248,6 +248,8 @@ pub fn Game.tick(edit self) {
   // Nothing but time ends the wait between shoves.
   claim @next_shove_at == old @next_shove_at
 
+  claim follows_chalk_rule(old @chalk, self)
+
   @now += 1
 
   // This looks both before and after the balls roll, or the beetle could swap cells with one.
@@ -276,14 +278,27 @@ pub fn Game.tick(edit self) {
 fn Game.look_for_chalk(edit self) {
   claim identical(self, Game { ..old self, chalk: @chalk, rng: @rng })
 
-  // A new piece of chalk is outside the refuge.
-  claim @chalk.cell == old @chalk.cell or (old self).ground(@chalk.cell) is not :safe
+  claim follows_chalk_rule(old @chalk, self)
 
   if @ground(@beetle.cell) is :safe { @chalk.note_shelter() }
   if @beetle.cell == @chalk.cell {
     unsafe = floor.cells.filter(cell => @ground(cell) is not :safe)
     proof middles_are_unsafe(self)
     @chalk.gather(@balls.size, unsafe, edit @rng)
+  }
+}
+
+// Says that the chalk and the score stay as they were, unless the beetle is on the chalk. Then the
+// score rises, and the next piece is on the floor, outside the refuge and at least 7 cells away.
+spec fn follows_chalk_rule(before: Chalk, game: Game) -> Bool {
+  after = game.chalk
+  if game.beetle.cell == before.cell {
+    after.score > before.score
+      and after.cell.is_floor()
+      and game.ground(after.cell) is not :safe
+      and after.cell.center().distance_squared(before.cell.center()) >= 14_000 * 14_000
+  } else {
+    after.cell == before.cell and after.score == before.score
   }
 }
 

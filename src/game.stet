@@ -248,6 +248,7 @@ pub fn Game.tick(edit self) {
   // Nothing but time ends the wait between shoves.
   claim @next_shove_at == old @next_shove_at
 
+  // Chalk is gathered just when the beetle is on it.
   claim follows_chalk_rule(old @chalk, self)
 
   @now += 1
@@ -277,7 +278,6 @@ pub fn Game.tick(edit self) {
 
 fn Game.look_for_chalk(edit self) {
   claim identical(self, Game { ..old self, chalk: @chalk, rng: @rng })
-
   claim follows_chalk_rule(old @chalk, self)
 
   if @ground(@beetle.cell) is :safe { @chalk.note_shelter() }

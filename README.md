@@ -16,6 +16,8 @@ A ball in an ellipse keeps to a territory. It either circles an empty middle (`â
 | p | Pauses |
 | q | Quits |
 
+Capitals work too.
+
 - A shove sends a ball away from you, and briefly shades its new territory. A miss costs half a second.
 - To clear the middle, shove balls sideways near the top or bottom. To clear the ends, shove them up or down near the middle. A mix of both kinds leaves at most a patch around each focus.
 - Each new ball is counted down for three seconds. The refuge that it will take is marked `Ã—`.

@@ -38,7 +38,12 @@ pub fn show(edit app: App) {
     }
   })
 
-  if ui.is_pressed(:char('q')) { ui.quit() }
+  if is_pressed(:char('q')) { ui.quit() }
+}
+
+// A capital counts as its small letter, so that the keys work with Caps Lock on.
+fn is_pressed(key: Key) -> Bool {
+  ui.is_pressed(key) or (key is :char(letter) and ui.is_pressed(:char(letter.upper_ascii())))
 }
 
 fn handle_events(edit app: App) {
@@ -46,18 +51,18 @@ fn handle_events(edit app: App) {
     :playing => {
       for direction in Direction.all {
         for key in walking_keys(direction) {
-          if ui.is_pressed(key) { app.game.walk(direction) }
+          if is_pressed(key) { app.game.walk(direction) }
         }
       }
 
-      if ui.is_pressed(:char(' ')) { app.game.shove() }
-      if ui.is_pressed(:char('p')) { app.pause() }
+      if is_pressed(:char(' ')) { app.game.shove() }
+      if is_pressed(:char('p')) { app.pause() }
       if ui.every("tick", tick_time) { app.tick() }
     }
-    :paused => if ui.is_pressed(:char('p')) or ui.is_pressed(:enter) { app.play() }
+    :paused => if is_pressed(:char('p')) or is_pressed(:enter) { app.play() }
 
     // Space won't do here, since the player may still be shoving as the game ends.
-    :title | :over => if ui.is_pressed(:enter) { app.play() }
+    :title | :over => if is_pressed(:enter) { app.play() }
   }
 }
 

@@ -51,6 +51,48 @@ test "arrows, WASD and HJKL all walk the beetle" {
   expect cells_showing(player.screen(), '}') == [Cell { column, row }]
 }
 
+test "capitals walk, pause, resume and quit" {
+  var player = Player(1)
+  for (key, column, row) in [("D", 1, 0), ("S", 1, 1), ("H", 0, 1), ("K", 0, 0)] {
+    player.press(key)
+    player.wait(6)
+    expect player.app.game.beetle.cell == Cell { column, row }
+  }
+
+  player.press("P")
+  expect player.screen().contains("Paused")
+  player.press("P")
+  expect player.app.phase == :playing and not player.session.has_quit()
+  player.press("Q")
+  expect player.session.has_quit()
+}
+
+fn player_at(phase: Phase) -> Player {
+  if phase is :title {
+    return Player { app: App(1), session: ui.Session.new((80, 24)) }
+  }
+
+  var player = Player(1)
+  if phase is :paused { player.press("p") }
+  while player.app.phase != phase { player.app.tick() }
+  player
+}
+
+test "each capital does what its small letter does, on every screen" {
+  (phase, columns) = (each(Phase.all), each(80, 73))
+  for letter in "abcdefghijklmnopqrstuvwxyz".chars {
+    outcomes = [letter, letter.upper_ascii()].map(key => {
+      var player = player_at(phase)
+      player.session.resize((columns, 24))
+      player.press("{key}")
+      player.wait(1)
+      (player.app.phase, player.app.game.beetle.cell, player.session.has_quit())
+    })
+
+    expect outcomes[0] == outcomes[1] and outcomes[1].2 == (letter == 'q')
+  }
+}
+
 test "the first ball is counted down for three seconds, and then enters" {
   var player = Player(1)
   expect player.screen().contains("New ball in 3")

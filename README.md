@@ -14,6 +14,7 @@ A ball in an ellipse keeps to a territory. It either circles an empty middle (`â
 | Arrows, WASD or HJKL | Walk |
 | Space | Shoves the nearest ball inside your ring, the way that its arrow points |
 | p | Pauses |
+| Ctrl-Z | Suspends the program. A game comes back paused |
 | q | Quits |
 
 Capitals work too.

@@ -26,10 +26,20 @@ pub fn App.play(edit self) {
 }
 
 pub fn App.pause(edit self) {
+  claim identical(self, App { ..old self, phase: @phase })
+  claim @phase == if old @phase is :playing { Phase.paused } else { old @phase }
+
   if @phase is :playing { @phase = :paused }
 }
 
 pub fn App.tick(edit self) {
+  // Time passes just while a game is being played.
+  claim if old @phase is :playing {
+    @game.now == old @game.now + 1
+  } else {
+    identical(self, old self)
+  }
+
   if @phase is not :playing { return }
   @game.tick()
   if @game.is_over() {

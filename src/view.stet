@@ -26,6 +26,12 @@ table walking_keys(direction: Direction) -> [Key; 3] {
 
 // This runs again after every key or timer, so the state changes only inside a handler.
 pub fn show(edit app: App) {
+  // Ctrl-Z is passed on, so that it still suspends the program.
+  ui.intercept_keys(event => {
+    if event is :key(:char('z'), :ctrl) { app.pause() }
+    false
+  })
+
   ui.with_size((columns, rows) => {
     if columns >= canvas.columns and rows >= needed_rows {
       handle_events(edit app)

@@ -271,6 +271,40 @@ test "nothing moves during a pause, and keys that are pressed then are forgotten
   expect player.app.game.can_shove()
 }
 
+const ctrl_z = "\x1a"
+
+test "Ctrl-Z pauses, and the ball enters once the rest of its warning has been played" {
+  var player = Player(1)
+  player.wait(30)
+  before = player.screen().lines()
+  expect before[22].contains("New ball in 2")
+
+  // The next tick is all but due when the key comes.
+  player.session.advance(39ms)
+  player.press(ctrl_z)
+  player.wait(250)
+  after = player.screen().lines()
+  expect after[..22] == before[..22] and after[22].trim() == "Paused"
+  expect player.app.game.now == 30
+
+  // A Session has no `fg`, and takes no keys once it's suspended. test/run.stet uses a real shell.
+  player.session = ui.Session.new((80, 24))
+  player.press(each("p", "\r"))
+  player.wait(44)
+  expect player.screen().contains("Balls 0")
+  player.wait(1)
+  expect player.screen().contains("Balls 1")
+}
+
+test "Ctrl-Z leaves any other screen as it was" {
+  var player = player_at(each(Phase.title, :paused, :over))
+  player.session.resize((each(80, 73), 24))
+  (screen, phase) = (player.screen(), player.app.phase)
+  player.press(ctrl_z)
+  player.wait(5)
+  expect player.screen() == screen and player.app.phase == phase
+}
+
 test "the best score outlasts a worse game" {
   var player = Player(1)
   for key in "ddddssssssss".chars {

@@ -2,7 +2,7 @@
 
 A terminal game. You're a beetle, `}{`, gathering chalk, `[]`, on an oval table where the balls never stop and more keep coming. You have three lives.
 
-A ball in an ellipse keeps to a territory. It either circles an empty middle (`●`) or stays away from both ends (`◆`), unless it runs through the foci and spares nothing (`✱`). Floor that's outside every territory is a refuge, and is dotted.
+A ball in an ellipse keeps to a territory. It either circles an empty middle (`●`) or stays away from both ends (`◆`), unless it runs through the foci and spares nothing (`✱`). Floor that's outside every territory is a refuge, and is dotted. While your own cell is safe, you curl up into a bright green `@@`. Anywhere else, even on floor marked `×`, you're an orange `}{`. After a hit you flash a red `><`.
 
     stet build
     tmp/main             # needs a UTF-8 terminal of at least 74 by 24

@@ -36,6 +36,13 @@ table arrow(direction: Direction) -> Char {
   :right => '→'
 }
 
+// The beetle covers its cell, so its own look has to say whether that's safe.
+table BeetleLook | chars: [Char; 2] | background: Color {
+  exposed        | ['}', '{']       | :numbered(214)
+  sheltered      | ['@', '@']       | :numbered(46)
+  hurt           | ['>', '<']       | :numbered(196)
+}
+
 const plain_felt = Felt { background: :numbered(22) }
 const safe_felt = Felt { background: :numbered(29), color: :numbered(121), pattern: ['·', ' '] }
 const closing_felt = Felt { background: :numbered(238), color: :numbered(136), pattern: ['×', ' '] }
@@ -134,12 +141,16 @@ fn draw_tail(edit picture: Canvas, ball: Ball) {
 }
 
 fn draw_beetle(edit picture: Canvas, game: Game) {
-  is_hurt = game.is_over() or (game.is_dazed() and game.now / 4 % 2 == 0)
-  style = Style {
-    color: :numbered(16),
-    background: :numbered(if is_hurt { 196 } else { 214 }),
-    bold: true,
-  }
+  look = beetle_look(game)
+  style = Style { color: :numbered(16), background: look.background, bold: true }
+  picture.fill(game.beetle.cell, look.chars, style)
+}
 
-  picture.fill(game.beetle.cell, if is_hurt { ['>', '<'] } else { ['}', '{'] }, style)
+fn beetle_look(game: Game) -> BeetleLook {
+  if is_flashing(game) { return :hurt }
+  if game.ground(game.beetle.cell) is :safe { :sheltered } else { :exposed }
+}
+
+fn is_flashing(game: Game) -> Bool {
+  game.is_over() or (game.is_dazed() and game.now / 4 % 2 == 0)
 }

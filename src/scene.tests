@@ -513,3 +513,48 @@ test "the beetle blinks while it can't be hit, and stays hurt at the end" {
 
   expect blinks.size == 2
 }
+
+test "the beetle looks sheltered just on a safe cell, in turn with the flash of a hit" {
+  var seen = Set<(Text, Bool)>()
+  for game in [u64(1), 2, 3, 4, 5, 6].flat_map(seed => played(seed)) {
+    if game.now % 3 != 0 { continue }
+
+    is_safe = expected_look(game, game.beetle.cell).1 == "· "
+    (chars, color) = if game.is_over() or (game.is_dazed() and game.now % 8 < 4) {
+      ("><", Color.numbered(196))
+    } else if is_safe {
+      ("@@", Color.numbered(46))
+    } else {
+      ("}\{", Color.numbered(214))
+    }
+
+    picture = Picture(game)
+    expect picture.places_of(glyph => glyph.char == '@').size == chars.count("@")
+    for half, place in halves_of(game.beetle.cell) {
+      glyph = picture.at(place)
+      if not is_safe and (glyph.is_ball() or glyph.char.is_digit()) { continue }
+
+      expect (glyph.char, glyph.style.background) == (chars.char_list()[half], color)
+    }
+
+    if game.is_dazed() { seen.add((chars, is_safe)) }
+  }
+
+  expect seen.size == 4
+}
+
+test "the sheltered beetle can't pass for another look, the chalk or the floor, in any palette" {
+  sheltered = BeetleLook.sheltered
+  others = [BeetleLook.exposed, :hurt]
+  for char in sheltered.chars {
+    expect char is not '[' | ']' and others.all(other => not other.chars.has(char))
+  }
+
+  // Its own ink has to show against it too.
+  ink = Picture(Game(1)).at((36, 10)).style.color
+  color =
+    each(others.map(other => other.background) + [chalk_style.background, ink] + floor_colors())
+  style = Style { color, background: sheltered.background }
+  reduced = as_sent(style, :ansi16)
+  expect Glyph { char: '@', style }.stands_out() and reduced.color != reduced.background
+}

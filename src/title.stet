@@ -13,6 +13,7 @@ const lines = [
   "You are the beetle, }\{. Gather the chalk, [].",
   "A ball either circles the middle ● or shuns the ends ◆.",
   "Floor that no ball can reach is a refuge, and is dotted.",
+  "While you are safe on it, you curl up like this: @@.",
   "Shove balls as they pass, to herd them all one way.",
   "Set out from a refuge, and chalk is worth more.",
   "",

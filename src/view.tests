@@ -48,7 +48,7 @@ test "arrows, WASD and HJKL all walk the beetle" {
   )
   player.press(keys)
   player.wait(4)
-  expect cells_showing(player.screen(), '}') == [Cell { column, row }]
+  expect cells_showing(player.screen(), '@') == [Cell { column, row }]
 }
 
 test "capitals walk, pause, resume and quit" {
@@ -91,6 +91,63 @@ test "each capital does what its small letter does, on every screen" {
 
     expect outcomes[0] == outcomes[1] and outcomes[1].2 == (letter == 'q')
   }
+}
+
+// Returns the two characters that the screen shows in the beetle's cell.
+fn Player.beetle(edit self) -> Text {
+  cell = copy @app.game.beetle.cell
+  line = @screen().lines()[11 + cell.row].char_list()
+  "{line[39 + 2 * cell.column]}{line[40 + 2 * cell.column]}"
+}
+
+fn Player.walk(edit self, keys: Str) {
+  for key in keys.chars {
+    @press("{key}")
+    @wait(2)
+  }
+}
+
+test "the beetle looks sheltered up to the refuge's last cell, whether or not the ball is in" {
+  var player = Player(each(u64(1), 2))
+  player.wait(each(0, 80))
+  for _ in 0..14 {
+    expect player.beetle() == "@@"
+    player.walk("d")
+  }
+
+  expect player.beetle() == "@@"
+  player.walk("d")
+  expect player.beetle() == "}\{"
+  player.walk("a")
+  expect player.beetle() == "@@"
+}
+
+test "it stops looking sheltered in the first frame of a countdown that will take its cell" {
+  var player = Player(1)
+  player.wait(75)
+  while not player.screen().contains("New ball in") {
+    expect player.beetle() == "@@"
+    player.wait(1)
+  }
+
+  expect player.app.game.ground(player.app.game.beetle.cell) == :closing
+  expect player.beetle() == "}\{"
+}
+
+// Stands just outside the first ball's refuge, at the right end, until a shove would spare the
+// cell.
+fn player_about_to_clear_the_end() -> Player {
+  var player = Player(1)
+  player.walk("w".repeat(4) + "d".repeat(11))
+  while player.app.game.aim()?.direction != :up { player.wait(1) }
+  player
+}
+
+test "it looks sheltered in the first frame of the shading, if a shove spares its cell" {
+  var player = player_about_to_clear_the_end()
+  expect player.app.game.announced is none and player.beetle() == "}\{"
+  player.press(" ")
+  expect player.screen().contains("░") and player.beetle() == "@@"
 }
 
 test "the first ball is counted down for three seconds, and then enters" {
@@ -257,6 +314,7 @@ test "the title gives the rules, and waits for Enter" {
   var player = Player { app: App(1), session: ui.Session.new((80, 24)) }
   player.wait(10)
   expect player.screen().contains("SAFE INSIDE THE ELLIPSE") and player.app.game.now == 0
+  expect player.screen().contains("While you are safe on it, you curl up like this: @@.")
 }
 
 test "nothing moves during a pause, and keys that are pressed then are forgotten" {

@@ -224,6 +224,64 @@ test "chalk is worth a point more for each ball if the trip began in a refuge" {
   expect (game.chalk.gathered, game.chalk.score, game.chalk.worth(2)) == (1, 3, 1)
 }
 
+test "the bonus is a point for each ball in play, however many, and none for one that's announced" {
+  count = each(1, 4, 5, 6, 100)
+  var game = Game {
+    ..game_with(List.filled(count, ball_at(0, -9000, :right))),
+    announced: Announcement { ball: ball_at(0, -9000, :left), enters_at: 75 },
+  }
+
+  game.walk_to(copy game.chalk.cell)
+  expect game.announced is not none and game.chalk.score == 1 + count
+}
+
+// A game with just these balls, whose beetle has come to this cell without touching a refuge.
+fn unsheltered_at(cell: Cell, balls: List<Ball>) -> Game {
+  var game = game_with([ball_at(9000, 0, :right)])
+  game.walk_to(cell)
+  expect not game.chalk.has_sheltered
+  Game { ..game, balls }
+}
+
+// Two balls are in play, and the beetle has been hit, and has stepped onto a safe cell and off.
+pub fn game_sheltered_while_dazed() -> Game {
+  (outside, inside) = (Cell { column: 0, row: 4 }, Cell { column: 0, row: 3 })
+  var game = unsheltered_at(outside, [ball_at(-1400, 8000, :right), ball_at(0, -9000, :right)])
+  game.tick()
+  expect game.is_dazed() and not game.chalk.has_sheltered
+  game.walk_to(inside)
+  expect game.ground(inside) == :safe
+  game.walk_to(outside)
+  expect game.is_dazed()
+  game
+}
+
+test "a touch of a safe cell counts while the beetle is dazed" {
+  var game = game_sheltered_while_dazed()
+  game.walk_to(copy game.chalk.cell)
+  expect game.chalk.score == 3
+}
+
+// Two balls are in play, and a shove has made the chalk's cell safe, but not the beetle's beside
+// it.
+fn game_beside_safe_chalk() -> Game {
+  beside = Cell { column: 3, row: 8 }
+  var game = unsheltered_at(beside, [ball_at(4000, 12_000, :left), ball_at(1000, 0, :up)])
+  expect game.ground(game.chalk.cell) == :exposed
+  game.shove()
+  expect game.ground(game.chalk.cell) == :safe and game.ground(beside) == :exposed
+  game
+}
+
+test "the chalk's own cell counts as a touch, if it's safe" {
+  var game = game_beside_safe_chalk()
+  game.tick()
+  expect game.chalk.cell == Cell { column: 4, row: 8 } and not game.chalk.has_sheltered
+  game.walk(:right)
+  game.tick()
+  expect game.chalk.score == 3
+}
+
 test "floor that's closing isn't a refuge to set out from" {
   var game = Game {
     ..Game(1),

@@ -288,6 +288,12 @@ test "walking to the chalk scores it, and another piece appears" {
   expect cells_showing(player.screen(), '[') == [player.app.game.chalk.cell]
 }
 
+test "the status line offers the bonus for a touch just after a hit" {
+  var player = Player(1)
+  player.app.game = game.game_sheltered_while_dazed()
+  expect player.screen().contains("Next chalk +3")
+}
+
 test "the advice follows the game: shelter, then run, and herd once the refuge is small" {
   var player = Player(1)
   player.wait(75)

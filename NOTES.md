@@ -34,4 +34,4 @@ None.
 - After Ctrl-Z, a game that was being played comes back paused. Any other screen comes back as it was.
 - A new piece of chalk is at least 7 cells from the last, on a cell that isn't safe at that moment.
 - Chalk stays where it is when its cell becomes safe, and earns the bonus there.
-- Any moment on a safe cell is a touch, even just after a hit, or on the chalk's own cell. A ball that's only announced adds nothing to the bonus.
+- Any moment on a safe cell is a touch, even just after a hit, or between a shove and the next tick. If the chalk's own cell is safe, it counts for that piece and the next. A ball that's only announced adds nothing to the bonus.

@@ -94,6 +94,8 @@ pub fn Game.ground(self, cell: Cell) -> Ground {
   if @announced is some(next) and not next.ball.territory.spares(cell) { :closing } else { :safe }
 }
 
+pub fn Game.is_sheltered(self) -> Bool { @ground(@beetle.cell) is :safe }
+
 spec fn is_outside(cell: Cell, ball: Ball) -> Bool {
   every point: Point {
     if cell.has(point) { not ball.territory.covers(point.x, point.y) }
@@ -164,9 +166,16 @@ pub fn Game.shove(edit self) {
   claim identical(self, Game {
     ..old self,
     balls: @balls,
+    chalk: @chalk,
     shade: @shade,
     next_shove_at: @next_shove_at,
   })
+
+  // A shove that makes the beetle's cell safe is a touch. It does nothing else to the chalk.
+  claim @chalk.has_sheltered
+    == (old @chalk.has_sheltered or ((old self).aim() is not none and @is_sheltered()))
+  claim @chalk.cell == old @chalk.cell and @chalk.score == old @chalk.score
+  claim @chalk.gathered == old @chalk.gathered
 
   claim @balls.size == (old @balls).size
   claim if (old self).aim() is none { @balls == old @balls and @shaded() == (old self).shaded() }
@@ -187,6 +196,7 @@ pub fn Game.shove(edit self) {
   if @aim() is some(aim) {
     @balls[aim.index] = Ball(@balls[aim.index].at, toward(aim.direction))
     @shade = Shade { territory: @balls[aim.index].territory, until: @now + shade_ticks }
+    @note_shelter()
   }
 
   @next_shove_at = @now + recovery_ticks
@@ -280,12 +290,21 @@ fn Game.look_for_chalk(edit self) {
   claim identical(self, Game { ..old self, chalk: @chalk, rng: @rng })
   claim follows_chalk_rule(old @chalk, self)
 
-  if @ground(@beetle.cell) is :safe { @chalk.note_shelter() }
+  @note_shelter()
   if @beetle.cell == @chalk.cell {
     unsafe = floor.cells.filter(cell => @ground(cell) is not :safe)
     proof middles_are_unsafe(self)
     @chalk.gather(@balls.size, unsafe, edit @rng)
+
+    // The beetle is still on this cell, so that's a touch for the next piece too.
+    @note_shelter()
   }
+}
+
+// Call this after anything that may leave the beetle on a safe cell, since it may be off it again
+// before the next tick ends.
+fn Game.note_shelter(edit self) {
+  if @is_sheltered() { @chalk.note_shelter() }
 }
 
 // Says that the chalk and the score stay as they were, unless the beetle is on the chalk. Then the

@@ -282,6 +282,25 @@ test "the chalk's own cell counts as a touch, if it's safe" {
   expect game.chalk.score == 3
 }
 
+test "a shove that makes the beetle's cell safe is a touch, even if it steps off on the next tick" {
+  var game = unsheltered_at(Cell { column: 4, row: 7 }, [ball_at(5000, 10_000, :left)])
+  game.shove()
+  expect game.ground(game.beetle.cell) == :safe
+  game.walk(:left)
+  game.tick()
+  expect game.ground(game.beetle.cell) == :exposed and game.chalk.worth(1) == 2
+}
+
+test "a beetle that's left on a safe cell by a piece has touched it, even if it closes at once" {
+  var game = game_beside_safe_chalk()
+  game.walk(:right)
+  game.tick()
+  expect game.chalk.gathered == 1 and game.ground(game.beetle.cell) == :safe
+  game.announces_at = game.now + 1
+  game.tick()
+  expect game.ground(game.beetle.cell) == :closing and game.chalk.worth(2) == 3
+}
+
 test "floor that's closing isn't a refuge to set out from" {
   var game = Game {
     ..Game(1),

@@ -148,7 +148,7 @@ fn draw_beetle(edit picture: Canvas, game: Game) {
 
 fn beetle_look(game: Game) -> BeetleLook {
   if is_flashing(game) { return :hurt }
-  if game.ground(game.beetle.cell) is :safe { :sheltered } else { :exposed }
+  if game.is_sheltered() { :sheltered } else { :exposed }
 }
 
 fn is_flashing(game: Game) -> Bool {

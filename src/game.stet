@@ -173,7 +173,8 @@ pub fn Game.shove(edit self) {
 
   // A shove that makes the beetle's cell safe is a touch. It does nothing else to the chalk.
   claim @chalk.has_sheltered
-    == (old @chalk.has_sheltered or ((old self).aim() is not none and @is_sheltered()))
+    == (old @chalk.has_sheltered
+      or ((old self).aim() is not none and @ground(@beetle.cell) is :safe))
   claim @chalk.cell == old @chalk.cell and @chalk.score == old @chalk.score
   claim @chalk.gathered == old @chalk.gathered
 
@@ -258,7 +259,7 @@ pub fn Game.tick(edit self) {
   // Nothing but time ends the wait between shoves.
   claim @next_shove_at == old @next_shove_at
 
-  // Chalk is gathered just when the beetle is on it.
+  // Chalk is gathered just when the beetle is on it, and scores what it has earned.
   claim follows_chalk_rule(old @chalk, self)
 
   @now += 1
@@ -307,17 +308,21 @@ fn Game.note_shelter(edit self) {
   if @is_sheltered() { @chalk.note_shelter() }
 }
 
-// Says that the chalk and the score stay as they were, unless the beetle is on the chalk. Then the
-// score rises, and the next piece is on the floor, outside the refuge and at least 7 cells away.
+// Says that the chalk and the score stay as they were, unless the beetle is on the chalk. Then it
+// scores 1, and 1 more for each ball in play if a safe cell was touched since the last piece. The
+// next piece is on the floor, outside the refuge and at least 7 cells away.
 spec fn follows_chalk_rule(before: Chalk, game: Game) -> Bool {
   after = game.chalk
+  is_on_safe_cell = game.ground(game.beetle.cell) is :safe
+  has_touched = before.has_sheltered or is_on_safe_cell
   if game.beetle.cell == before.cell {
-    after.score > before.score
+    after.score == before.score + 1 + (if has_touched { game.balls.size } else { 0 })
+      and after.has_sheltered == is_on_safe_cell
       and after.cell.is_floor()
       and game.ground(after.cell) is not :safe
       and after.cell.center().distance_squared(before.cell.center()) >= 14_000 * 14_000
   } else {
-    after.cell == before.cell and after.score == before.score
+    after.cell == before.cell and after.score == before.score and after.has_sheltered == has_touched
   }
 }
 

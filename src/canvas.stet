@@ -107,6 +107,13 @@ pub fn Canvas.mark(edit self, point: Point, char: Char, color: Color, background
     @char_at(other) == char or @char_at(other) == (old self).char_at(other)
   }
 
+  // A mark on the table leaves every other cell of the floor alone.
+  claim every cell: Cell, other: Point {
+    if point.is_on_table() and cell.is_floor() and cell.has(other) and not cell.has(point) {
+      @char_at(other) == (old self).char_at(other)
+    }
+  }
+
   edit tile = @tile_at(point)
   tile.char = char
   tile.style = Style { color, background: background else tile.felt, bold: true }
@@ -127,6 +134,12 @@ pub fn Canvas.dot(edit self, point: Point, color: Color) {
 
 // Covers both characters of a cell.
 pub fn Canvas.fill(edit self, cell: Cell, chars: [Char; 2], style: Style) {
+  claim every point: Point {
+    if cell.has(point) {
+      @char_at(point) == chars[if point.x < cell.center().x { 0 } else { 1 }]
+    }
+  }
+
   center = cell.center()
   for half, char in chars {
     edit tile = @tile_at(Point { x: center.x + (half - 1) * half_cell, y: center.y })

@@ -57,6 +57,7 @@ const reach_dots = 16
 pub fn draw(game: Game) -> Canvas {
   // Every ball is drawn where it is, and only another ball can hide it.
   claim every ball in game.balls { shows_ball(result, ball.at) }
+  claim shows_shelter_truly(result, game)
 
   var picture = Canvas(cell => felt_of(game, cell))
   if game.can_shove() { draw_reach(edit picture, game.beetle.cell.center()) }
@@ -68,6 +69,7 @@ pub fn draw(game: Game) -> Canvas {
   if game.announced is some(next) { draw_countdown(edit picture, next, game.now) }
   for at, ball in game.balls {
     invariant every drawn in game.balls[..at] { shows_ball(picture, drawn.at) }
+    invariant shows_shelter_truly(picture, game)
 
     shape = ball.territory.shape()
     picture.mark(ball.at, ball_char(shape), ball_color(shape))
@@ -78,6 +80,15 @@ pub fn draw(game: Game) -> Canvas {
 
 spec fn shows_ball(picture: Canvas, point: Point) -> Bool {
   picture.char_at(point) is some('●' | '◆' | '✱')
+}
+
+// Says that both of the beetle's characters are the sheltered ones if its cell is safe, but for the
+// flash of a hit, and that otherwise neither is.
+spec fn shows_shelter_truly(picture: Canvas, game: Game) -> Bool {
+  is_due = game.ground(game.beetle.cell) is :safe and not is_flashing(game)
+  every point: Point {
+    if game.beetle.cell.has(point) { (picture.char_at(point) == '@') == is_due }
+  }
 }
 
 fn felt_of(game: Game, cell: Cell) -> Felt {
@@ -152,5 +163,7 @@ fn beetle_look(game: Game) -> BeetleLook {
 }
 
 fn is_flashing(game: Game) -> Bool {
+  claim if result { game.is_over() or game.is_dazed() }
+
   game.is_over() or (game.is_dazed() and game.now / 4 % 2 == 0)
 }

@@ -39,22 +39,28 @@ Capitals work too.
 
 **Shoves and chalk**
 - A shove that's ready turns the nearest ball within three and a half cells, if there is one, and leaves the others alone. The ball goes along the axis that leads away from the beetle fastest. The next shove has to wait 12 ticks.
-- The chalk and the score change just when the beetle is on the chalk. Then the score rises, and the next piece is on the floor, at least 7 cells from the last and not safe.
+- The chalk and the score change just when the beetle is on the chalk. Then the next piece is on the floor, at least 7 cells from the last and not safe.
+- A piece scores 1, and 1 more for each ball in play if the beetle has touched a safe cell since the last piece. A touch is being on one after any tick, or after a shove that turns a ball.
+
+**Pausing**
+- Pausing stops a game that's being played, and changes nothing else. A tick then does nothing. That Ctrl-Z pauses, and that only a key resumes, is only tested.
 
 **The picture**
 - A cell is given the safe color and the dot just when it's safe, `×` just when it's closing, and shading just when the new territory of a ball that was just shoved reaches it.
 - Every ball has a ball's sign in the picture, on one of the two characters for its cell, and only another ball's sign can replace it.
+- The beetle's cell has `@@` just when it's safe, but for the flash of a hit. That comes only while the beetle can't be hit again, or once the game is over.
 
 The proofs stop at the picture. Laying out its floor, copying it to the terminal and how its colors look there are only tested.
 
 ## What's only tested
 - That there's a refuge at all. The proofs keep a ball in its territory, but would allow one that's too large.
 - That the screen shows the picture, with no ball where there is none, and the right sign and color for each.
-- That the kinds of floor and of ball look different, and that balls and marks show against what's behind them, in 16 colors or 256.
+- The beetle's colors, its other two looks, and the beat of its flash.
+- That the kinds of floor and of ball look different, as does the sheltered beetle from its other looks and the chalk, and that balls and marks show against what's behind them, in 16 colors or 256.
 - The countdown, the dotted path, the ring, the arrow, the tails, the cushion, the status line and the advice.
-- That a tick lasts a 25th of a second, and what each key does.
+- That a tick lasts a 25th of a second, and what each key does, capitals too. Ctrl-Z and `fg` are tried under a real shell.
 - That a ball never sticks to the cushion, that the wait between balls grows, and how long the shading lasts.
-- Walking, and how much a piece of chalk scores. A step is proved to be at most one cell, and a piece to score what it's worth, but not how the game calls on them.
+- Walking. A step is proved to be at most one cell, but not how the game calls on that.
 - That herding pays: a bot that herds outscores one that only shelters, which outscores one that only runs.
 
 ## What's checked at run time

@@ -48,14 +48,14 @@ Capitals work too.
 **The picture**
 - A cell is given the safe color and the dot just when it's safe, `×` just when it's closing, and shading just when the new territory of a ball that was just shoved reaches it.
 - Every ball has a ball's sign in the picture, on one of the two characters for its cell, and only another ball's sign can replace it.
-- The beetle's cell has `@@` just when it's safe, but for the flash of a hit. That comes only while the beetle can't be hit again, or once the game is over.
+- The beetle's cell has `@@` just when it's safe, but for the flash of a hit.
 
 The proofs stop at the picture. Laying out its floor, copying it to the terminal and how its colors look there are only tested.
 
 ## What's only tested
 - That there's a refuge at all. The proofs keep a ball in its territory, but would allow one that's too large.
 - That the screen shows the picture, with no ball where there is none, and the right sign and color for each.
-- The beetle's colors, its other two looks, and the beat of its flash.
+- The beetle's colors, its other two looks, and when it flashes.
 - That the kinds of floor and of ball look different, as does the sheltered beetle from its other looks and the chalk, and that balls and marks show against what's behind them, in 16 colors or 256.
 - The countdown, the dotted path, the ring, the arrow, the tails, the cushion, the status line and the advice.
 - That a tick lasts a 25th of a second, and what each key does, capitals too. Ctrl-Z and `fg` are tried under a real shell.

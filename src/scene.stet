@@ -68,6 +68,7 @@ pub fn draw(game: Game) -> Canvas {
   draw_beetle(edit picture, game)
   if game.announced is some(next) { draw_countdown(edit picture, next, game.now) }
   for at, ball in game.balls {
+    // Each ball leaves a sign where the earlier ones are, and none lands on a sheltered beetle.
     invariant every drawn in game.balls[..at] { shows_ball(picture, drawn.at) }
     invariant shows_shelter_truly(picture, game)
 

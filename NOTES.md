@@ -13,6 +13,8 @@ None.
 7. The beetle has its sheltered look only on a safe cell, and always has it there, but for the flash of a hit.
 8. No game time passes from Ctrl-Z until I resume the game by a key.
 9. A piece of chalk scores 1, and 1 more for each ball in play if I've touched a safe cell since the last piece.
+10. A den is won only with the beetle in it and all nine cells safe, and never without a shove since it appeared.
+11. After a shove on a doubled arrow, that ball isn't a stray. After one on a plain arrow, while there's a den, it is.
 
 ## Other rules
 - Floor that an announced ball will take is closing, and not safe.
@@ -35,3 +37,13 @@ None.
 - A new piece of chalk is at least 7 cells from the last, on a cell that isn't safe at that moment.
 - Chalk stays where it is when its cell becomes safe, and earns the bonus there.
 - Any moment on a safe cell is a touch, even just after a hit, or between a shove and the next tick. If the chalk's own cell is safe, it counts for that piece and the next. A ball that's only announced adds nothing to the bonus.
+- There's one den at most, of 3 by 3 cells. It stays until it's won, gives no shelter, and may lie under the beetle or the chalk.
+- At the end of any tick with no den, even the one that won the last, a den appears if there's a place, drawn by the seed from all of them. A place has all nine cells among the 263 that are safe as a game starts, a middle that a ball in play reaches, and that middle at least 7 cells from the middle of this game's last den.
+- Dens have random numbers of their own, so they don't change the balls or the chalk that a seed brings.
+- A den is won only as a tick ends, even by a dazed beetle. A ball that enters on that tick counts toward the points, and one that's announced on it can close the den first.
+- A ball that's only announced is never a stray. The status line counts the strays just while there's a den.
+- The strays' marks, their count and the doubled arrow change in the same frame as the floor does. The arrow is doubled whether or not its ball is a stray now.
+- Neither the den nor a stray's mark hides a ball, the beetle, the chalk, an arrow or a countdown. Both read without color, and each cell of the den shows whether it's safe, closing or shaded.
+- The advice line gives a countdown first, then for 50 ticks what the last den won, and then, while there's a den, how to clear it or to run there.
+- The score and the best score include the dens' points, and the game-over message counts the dens.
+- Everything fits 74 by 24, even with a score of four digits and a dozen strays.

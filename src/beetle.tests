@@ -1,3 +1,5 @@
+pub fn beetle_at(cell: Cell) -> Beetle { Beetle { cell } }
+
 test "keys that are pressed together are all walked, in order" {
   var beetle = Beetle()
   for direction in [Direction.up, :left, :up] { beetle.plan(direction) }

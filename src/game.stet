@@ -4,6 +4,7 @@ import random
 import ./ball { Ball, at_angle, nearest, toward }
 import ./beetle { Beetle }
 import ./chalk { Chalk }
+import ./den { Dens }
 import ./floor { Cell, Direction, Point, half_length, half_width }
 import ./territory { Territory }
 
@@ -26,6 +27,9 @@ const recovery_ticks = 12
 // How long a shoved ball's new territory is shaded.
 const shade_ticks = 30
 
+// The first ball always circles the beetle, to show what a refuge is.
+const first_ball = Ball(Point { x: -23_000, y: -13_000 }, toward(:right))
+
 // What a shove would do: send the ball at this index in this direction.
 pub data Aim { index: Size, direction: Direction }
 
@@ -46,6 +50,7 @@ pub type Game {
   pub readonly announced: Announcement?,
   pub readonly beetle: Beetle = Beetle(),
   pub readonly chalk: Chalk = Chalk(),
+  pub readonly dens: Dens,
   pub readonly lives: Size = starting_lives,
   dazed_until: Int = 0,
   announces_at: Int = 0,
@@ -68,9 +73,11 @@ pub fn Game.new(seed: u64) -> Game {
   claim result.balls.is_empty()
   claim result.announced is some(first) and first.enters_at == result.now + 75
 
-  // The first ball always circles the beetle, to show what a refuge is.
-  first = Ball(Point { x: -23_000, y: -13_000 }, toward(:right))
-  Game { announced: Announcement { ball: first, enters_at: warning_ticks }, rng: random.new(seed) }
+  Game {
+    announced: Announcement { ball: first_ball, enters_at: warning_ticks },
+    dens: Dens(seed),
+    rng: random.new(seed),
+  }
 }
 
 pub fn Game.is_over(self) -> Bool { @lives == 0 }
@@ -285,6 +292,7 @@ pub fn Game.tick(edit self) {
   }
 
   @look_for_chalk()
+  @dens.place(first_ball.territory, @balls)
 }
 
 fn Game.look_for_chalk(edit self) {

@@ -1,6 +1,8 @@
+import ./den { Den }
+
 // A game with just these balls, and none to come.
 fn game_with(balls: List<Ball>) -> Game {
-  Game { balls, announced: none, announces_at: 1_000_000, rng: random.new(1) }
+  Game { balls, announced: none, announces_at: 1_000_000, dens: Dens(1), rng: random.new(1) }
 }
 
 fn ball_at(x: floor.X, y: floor.Y, direction: Direction) -> Ball {
@@ -326,4 +328,92 @@ test "new chalk is far away and outside the refuge, even the largest refuge" {
     expect game.chalk.cell.is_floor() and game.ground(game.chalk.cell) == :exposed
     expect game.chalk.cell.center().distance_squared(last.center()) >= 14_000 * 14_000
   }
+}
+
+fn den_at(column: floor.Column, row: floor.Row) -> Den { Den { middle: Cell { column, row } } }
+
+// The places for a game's next den, worked out from the ticket's words.
+fn Game.places(self) -> List<Den> {
+  opening = Set.of(Game(1).refuge())
+  floor.cells
+    .filter(middle => {
+      opening.count(
+        cell => (cell.column - middle.column).abs() <= 1 and (cell.row - middle.row).abs() <= 1
+      ) == 9 and @ground(middle) is :exposed
+    })
+    .map(middle => Den { middle })
+}
+
+expect Game(1).refuge().size == 263
+
+test "with no shove, the first den waits for the second ball, and comes if that leaves a place" {
+  var dens_seen = 0
+  for seed in 0..60 {
+    var game = Game(u64(seed))
+    while game.now < 225 {
+      expect game.dens.current is none
+      game.tick()
+    }
+
+    expect game.balls.size == 2
+    expect (game.dens.current is none) == game.places().is_empty()
+    if not game.balls[1].territory.spares(Cell { column: 0, row: 0 }) {
+      expect game.dens.current is some(den) and game.places().has(den)
+      dens_seen += 1
+    }
+  }
+
+  expect dens_seen > 20
+}
+
+test "a ball that's shoved down the middle brings a den on the next tick, at any of 27 places" {
+  var counts = Map<Den, Int>()
+  for seed in 0..1080 {
+    var game = Game { ..game_with([ball_at(0, -14_000, :right)]), dens: Dens(u64(seed)) }
+    game.beetle = beetle.beetle_at(Cell { column: 0, row: -9 })
+    game.shove()
+    expect game.balls == [ball_at(0, -14_000, :down)] and game.dens.current is none
+    game.tick()
+    counts.increment(game.dens.current else panic("no den appeared"))
+  }
+
+  // Each is expected 40 times.
+  expect counts.size == 27
+  for den, count in counts {
+    expect den.middle.column.abs() <= 1 and den.middle.row.abs() <= 4 and 20 < count < 60
+  }
+}
+
+test "a den may appear wherever its cells were all safe at the start, and nowhere else" {
+  game = game_with([ball_at(9000, 0, :right)])
+  seen = Set.of(List.filled_by(2000, seed => {
+    var next = Game { ..game, dens: Dens(u64(seed)) }
+    next.tick()
+    next.dens.current else panic("no den appeared")
+  }))
+
+  expect seen == Set.of(game.places())
+  expect seen.has(den_at(0, 0)) and seen.has(den_at(4, 4)) and not seen.has(den_at(0, 5))
+}
+
+test "a den stays where it is, and gives no shelter" {
+  var game = Game { ..game_with([ball_at(9000, 0, :right)]), lives: 1000 }
+  game.tick()
+  den = game.dens.current else panic("no den appeared")
+  game.walk_to(den.middle)
+  game.wait(200)
+  expect game.dens.current == den and not game.is_sheltered()
+}
+
+test "a seed brings the same balls and chalk as it did before there were dens" {
+  var game = Game { ..Game(1), lives: 1000 }
+  for _ in 0..4 {
+    game.wait(225)
+    game.walk_to(copy game.chalk.cell)
+  }
+
+  expect game.dens.current is not none
+  expect (game.now, game.chalk.cell, game.chalk.score) == (1014, Cell { column: -8, row: 8 }, 6)
+  expect game.balls.map(ball => (Int(ball.at.x), Int(ball.at.y)))
+    == [(1268, -13_761), (-3946, 10_474), (18_300, 5013), (-23_741, 6266), (-17_522, 12_364)]
 }

@@ -44,6 +44,6 @@ pub fn App.tick(edit self) {
   @game.tick()
   if @game.is_over() {
     @phase = :over
-    @best = max(@best, @game.chalk.score)
+    @best = max(@best, @game.score())
   }
 }

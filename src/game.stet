@@ -4,7 +4,7 @@ import random
 import ./ball { Ball, at_angle, nearest, toward }
 import ./beetle { Beetle }
 import ./chalk { Chalk }
-import ./den { Dens }
+import ./den { Den, Dens }
 import ./floor { Cell, Direction, Point, half_length, half_width }
 import ./territory { Territory }
 
@@ -81,6 +81,8 @@ pub fn Game.new(seed: u64) -> Game {
 }
 
 pub fn Game.is_over(self) -> Bool { @lives == 0 }
+
+pub fn Game.score(self) -> Int { @chalk.score + @dens.score }
 
 pub fn Game.is_dazed(self) -> Bool { @now < @dazed_until }
 
@@ -245,7 +247,7 @@ pub fn Game.tick(edit self) {
   claim if old @announced is none { (@announced is not none) == (@now >= @announces_at) }
 
   // A beetle that's on a cell that was shown as safe comes to no harm.
-  claim if (old self).ground(@beetle.cell) is :safe { @lives == old @lives }
+  claim if (old self).ground(@beetle.cell) is :safe { @lives >= old @lives }
 
   // No ball is on a cell that was shown as safe, even one that has only just entered.
   claim every cell: Cell {
@@ -255,12 +257,13 @@ pub fn Game.tick(edit self) {
   }
 
   // A ball in the beetle's own cell takes one life, unless it's under 50 ticks since the last.
-  // Nothing else does.
+  // Nothing else does. Winning a den gives one back, up to three, and nothing else does.
   claim if (is_on_beetle(old @balls, @beetle) or is_on_beetle(@balls, @beetle))
       and @now >= old @dazed_until {
     @lives == old @lives - 1 and @dazed_until == @now + 50
   } else {
-    @lives == old @lives and @dazed_until == old @dazed_until
+    @lives == old @lives + (if wins(old @dens.current, self) and old @lives < 3 { 1 } else { 0 })
+      and @dazed_until == old @dazed_until
   }
 
   // Nothing but time ends the wait between shoves.
@@ -292,7 +295,25 @@ pub fn Game.tick(edit self) {
   }
 
   @look_for_chalk()
+  @look_for_den()
+}
+
+fn Game.look_for_den(edit self) {
+  if @dens.current is some(den) and den.has(@beetle.cell) and @is_clear(den) {
+    @dens.win(@balls.size)
+    if @lives < starting_lives { @lives += 1 }
+  }
+
   @dens.place(first_ball.territory, @balls)
+}
+
+fn Game.is_clear(self, den: Den) -> Bool { den.cells().all(cell => @ground(cell) is :safe) }
+
+// Says that there's a den, that the beetle is on one of its nine cells, and that they're all safe.
+spec fn wins(current: Den?, game: Game) -> Bool {
+  current is some(den) and den.has(game.beetle.cell) and every cell: Cell {
+    if den.has(cell) { game.ground(cell) is :safe }
+  }
 }
 
 fn Game.look_for_chalk(edit self) {

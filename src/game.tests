@@ -1,11 +1,9 @@
-import ./den { Den }
-
 // A game with just these balls, and none to come.
 fn game_with(balls: List<Ball>) -> Game {
   Game { balls, announced: none, announces_at: 1_000_000, dens: Dens(1), rng: random.new(1) }
 }
 
-fn ball_at(x: floor.X, y: floor.Y, direction: Direction) -> Ball {
+pub fn ball_at(x: floor.X, y: floor.Y, direction: Direction) -> Ball {
   Ball(Point { x, y }, toward(direction))
 }
 
@@ -332,15 +330,15 @@ test "new chalk is far away and outside the refuge, even the largest refuge" {
 
 fn den_at(column: floor.Column, row: floor.Row) -> Den { Den { middle: Cell { column, row } } }
 
+fn cells_apart(a: Cell, b: Cell) -> F64 { F64(a.column - b.column).hypot(F64(a.row - b.row)) }
+
 // The places for a game's next den, worked out from the ticket's words.
 fn Game.places(self) -> List<Den> {
   opening = Set.of(Game(1).refuge())
   floor.cells
-    .filter(middle => {
-      opening.count(
-        cell => (cell.column - middle.column).abs() <= 1 and (cell.row - middle.row).abs() <= 1
-      ) == 9 and @ground(middle) is :exposed
-    })
+    .filter(middle => opening.count(cell => cells_apart(cell, middle) < 1.5) == 9)
+    .filter(middle => @ground(middle) is :exposed)
+    .filter(middle => @dens.last_won is not some(last) or cells_apart(last.middle, middle) >= 7.0)
     .map(middle => Den { middle })
 }
 
@@ -416,4 +414,119 @@ test "a seed brings the same balls and chalk as it did before there were dens" {
   expect (game.now, game.chalk.cell, game.chalk.score) == (1014, Cell { column: -8, row: 8 }, 6)
   expect game.balls.map(ball => (Int(ball.at.x), Int(ball.at.y)))
     == [(1268, -13_761), (-3946, 10_474), (18_300, 5013), (-23_741, 6266), (-17_522, 12_364)]
+}
+
+// A game with a den and the beetle at these columns and rows, just these balls, and none to come.
+pub fn game_with_den(middle: (Int, Int), at: (Int, Int), balls: List<Ball>) -> Game {
+  Game {
+    ..game_with(balls),
+    dens: den.dens_with(den_at(middle.0, middle.1)),
+    beetle: beetle.beetle_at(Cell { column: at.0, row: at.1 }),
+  }
+}
+
+// The den is at (0, 0) and is clear of this many balls. The beetle is a step left of its corner.
+pub fn game_beside_clear_den(ball_count: Size, lives: Size) -> Game {
+  Game { ..game_with_den((0, 0), (-2, 1), List.filled(ball_count, first_ball)), lives }
+}
+
+test "stepping onto a corner of a clear den scores 3 a ball, and gives back a life, up to three" {
+  (lives, is_chalk_there) = (each(1, 2, 3), each(false, true))
+  var game = game_beside_clear_den(3, lives)
+  game.chalk = chalk.chalk_at(Cell { column: -1, row: if is_chalk_there { 1 } else { 8 } }, 10, 3)
+  game.tick()
+  expect (game.score(), game.lives, game.dens.current) == (10, lives, den_at(0, 0))
+  game.walk(:right)
+  game.tick()
+  expect game.score() == if is_chalk_there { 23 } else { 19 }
+  expect game.lives == min(lives + 1, 3) and game.dens.won == 1 and game.dens.current is none
+}
+
+test "a den is won from its own nine cells, and from no other" {
+  (column, row) = (each(-2..=2), each(-2..=2))
+  var game = game_with_den((0, 0), (column, row), [first_ball])
+  game.tick()
+  expect (game.score() == 3) == (column.abs() < 2 and row.abs() < 2)
+}
+
+// The den is at (10, 0), with the beetle in it, and only the last ball reaches its left column.
+pub fn game_with_one_stray() -> Game {
+  game_with_den((10, 0), (11, 0), [
+    ball_at(0, -8000, :right),
+    ball_at(10_000, 0, :up),
+    ball_at(18_000, 0, :up),
+  ])
+}
+
+test "a beetle on a safe cell of the den wins nothing while a ball reaches another" {
+  var game = game_with_one_stray()
+  game.wait(200)
+  expect game.is_sheltered() and game.score() == 0 and game.dens.current == den_at(10, 0)
+}
+
+// The den is at (10, 0), and the ball that enters on tick 75 will reach its left column.
+pub fn game_with_closing_den() -> Game {
+  Game {
+    ..game_with_den((10, 0), (12, 0), [first_ball]),
+    announced: Announcement { ball: ball_at(18_000, 14_000, :up), enters_at: 75 },
+  }
+}
+
+test "a den that's closing can't be won" {
+  var game = game_with_closing_den()
+  game.walk(:left)
+  game.wait(100)
+  expect game.beetle.cell == Cell { column: 11, row: 0 } and game.is_sheltered()
+  expect game.score() == 0 and game.dens.current == den_at(10, 0)
+}
+
+test "a ball that's announced on the tick of the step can close the den first" {
+  var outcomes = Set<Bool>()
+  for seed in 0..20 {
+    var game = Game { ..game_beside_clear_den(1, 3), announces_at: 1, rng: random.new(seed) }
+    game.walk(:right)
+    game.tick()
+    next = game.announced else panic("no ball was announced")
+    expect game.score() == if den_at(0, 0).is_spared_by(next.ball.territory) { 3 } else { 0 }
+    outcomes.add(game.score() == 3)
+  }
+
+  expect outcomes.size == 2
+}
+
+test "a ball counts toward a den's points from the tick that it enters" {
+  (enters_at, points) = each((1, 6), (2, 3))
+  var game = game_beside_clear_den(1, 3)
+  game.announced = Announcement { ball: first_ball, enters_at }
+  game.walk(:right)
+  game.tick()
+  expect game.score() == points
+}
+
+// The beetle is in the den at (0, 0), dazed and on its last life, and a shove would clear the den.
+pub fn game_dazed_in_den() -> Game {
+  Game { ..game_with_den((0, 0), (0, -1), [ball_at(4000, -4000, :up)]), lives: 1, dazed_until: 50 }
+}
+
+test "a dazed beetle wins on the tick after its shove, and the next den appears on that tick" {
+  var game = game_dazed_in_den()
+  game.shove()
+  expect (game.score(), game.lives) == (0, 1)
+  game.tick()
+  expect (game.score(), game.lives) == (3, 2) and game.is_dazed()
+  expect game.dens.current is some(den) and game.places().has(den)
+}
+
+test "the next den may be exactly 7 cells from the last, but no nearer" {
+  var game = game_with_den((0, 0), (0, 0), [first_ball])
+  game.tick()
+  game.balls = [ball_at(9000, 0, :right)]
+  seen = Set.of(List.filled_by(1500, seed => {
+    var next = Game { ..game, dens: den.reseeded(game.dens, seed) }
+    next.tick()
+    next.dens.current else panic("no den appeared")
+  }))
+
+  expect seen == Set.of(game.places())
+  expect seen.has(den_at(7, 0)) and seen.has(den_at(6, 4)) and not seen.has(den_at(6, 3))
 }

@@ -116,10 +116,15 @@ test "no ball is ever seen on the colors of a refuge" {
 
 test "a life is only lost to a ball that's seen in the beetle's cell, just before or after" {
   moments = played(u64(each(1..=10)))
-  var hits = 0
+  var hits = 0, lives_won = 0
   for at in 1..moments.size {
     (before, after) = (moments[at - 1], moments[at])
     if after.lives == before.lives { continue }
+    if after.dens.won > before.dens.won {
+      expect after.lives == before.lives + 1
+      lives_won += 1
+      continue
+    }
 
     hits += 1
     halves = halves_of(after.beetle.cell)
@@ -135,7 +140,7 @@ test "a life is only lost to a ball that's seen in the beetle's cell, just befor
     }
   }
 
-  expect hits == 3
+  expect hits == 3 + lives_won
 }
 
 // A braille dot's column and row, with two columns and four rows to a character.

@@ -99,7 +99,7 @@ fn draw(app: App) {
 
 fn status_line(game: Game) {
   ui.row(gap: 3, () => {
-    ui.label("Score {game.chalk.score}", style: Style { bold: true })
+    ui.label("Score {game.score()}", style: Style { bold: true })
     ui.label("Next chalk +{game.chalk.worth(game.balls.size)}")
     ui.label("Balls {game.balls.size}")
     ui.label("Safe cells {refuge_size(game)}")
@@ -115,7 +115,7 @@ fn message_for(app: App) -> Run {
     :playing => advice(app.game)
     :paused => Run { text: "Paused", style: Style { bold: true } }
     :over => Run {
-      text: "Squashed! You scored {app.game.chalk.score} with {app.game.chalk.gathered.with_noun("piece", "pieces")} of chalk. Your best is {app.best}.",
+      text: "Squashed! You scored {app.game.score()} with {app.game.chalk.gathered.with_noun("piece", "pieces")} of chalk. Your best is {app.best}.",
       style: Style { color: :red, bold: true },
     }
   }

@@ -401,3 +401,22 @@ test "long games of random keys can always be drawn, and never lose a life on a 
     }
   }
 }
+
+fn player_in(game: Game) -> Player {
+  var player = Player(1)
+  player.app.game = game
+  player
+}
+
+fn Player.status(edit self) -> Text { copy @screen().lines()[0].trim() }
+
+test "a den that's cleared just before a pause is won on the first tick after it" {
+  var player = player_in(game.game_dazed_in_den())
+  player.press(" ")
+  player.press("p")
+  player.wait(100)
+  expect player.status().starts_with("Score 0 ") and player.status().ends_with("♥ ♡ ♡")
+  player.press("p")
+  player.wait(1)
+  expect player.status().starts_with("Score 3 ") and player.status().ends_with("♥ ♥ ♡")
+}

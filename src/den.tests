@@ -1,0 +1,9 @@
+// A game's dens, with this one on the table.
+pub fn dens_with(den: Den) -> Dens { Dens { ..Dens(1), current: den } }
+
+pub fn reseeded(dens: Dens, seed: Int) -> Dens { Dens { ..dens, rng: random.new(seed) } }
+
+test "a den's cells are the nine that it has" (den: Den, cell: Cell) {
+  expect Set.of(den.cells()).size == 9 and den.cells().all(own => den.has(own))
+  expect den.cells().has(cell) == den.has(cell)
+}

@@ -6,6 +6,7 @@ import math { tau }
 import extra/tui { Color, Style }
 import ./ball { Ball, nearest, toward }
 import ./canvas { Canvas, Felt }
+import ./den { Den }
 import ./floor { Cell, Direction, Point }
 import ./game { Announcement, Game, reach }
 import ./territory { Shape }
@@ -36,6 +37,15 @@ table arrow(direction: Direction) -> Char {
   :right => '→'
 }
 
+// A cell of the den has a box beside the floor's own pattern. The box repeats that pattern, so the
+// cell can still be read when either half is drawn over.
+table den_box(pattern: Char) -> Char {
+  '·'  => '⊡'
+  '×'  => '⊠'
+  '░'  => '▨'
+  else => '□'
+}
+
 // The beetle covers its cell, so its own look has to say whether that's safe.
 table BeetleLook | chars: [Char; 2] | background: Color {
   exposed        | ['}', '{']       | :numbered(214)
@@ -48,6 +58,7 @@ const safe_felt = Felt { background: :numbered(29), color: :numbered(121), patte
 const closing_felt = Felt { background: :numbered(238), color: :numbered(136), pattern: ['×', ' '] }
 const warning_color = Color.numbered(226)
 const ring_color = Color.numbered(172)
+const den_color = Color.numbered(231)
 const chalk_style = Style { color: :numbered(27), background: :numbered(231), bold: true }
 
 const tail_ticks = 6
@@ -63,6 +74,7 @@ pub fn draw(game: Game) -> Canvas {
   if game.can_shove() { draw_reach(edit picture, game.beetle.cell.center()) }
   if game.announced is some(next) { draw_preview(edit picture, next.ball, game.now) }
   for ball in game.balls { draw_tail(edit picture, ball) }
+  if game.dens.current is some(den) { draw_den(edit picture, game, den) }
   picture.fill(game.chalk.cell, ['[', ']'], chalk_style)
   if game.aim() is some(aim) { draw_aim(edit picture, game.balls[aim.index], aim.direction) }
   draw_beetle(edit picture, game)
@@ -115,6 +127,12 @@ fn felt_of(game: Game, cell: Cell) -> Felt {
 
 fn shaded_felt(shape: Shape) -> Felt {
   Felt { background: shade_color(shape), color: :numbered(242), pattern: ['░', '░'] }
+}
+
+fn draw_den(edit picture: Canvas, game: Game, den: Den) {
+  for cell in den.cells() {
+    picture.mark(cell.center(), den_box(felt_of(game, cell).pattern[0]), den_color)
+  }
 }
 
 fn draw_reach(edit picture: Canvas, center: Point) {

@@ -53,6 +53,8 @@ fn Glyph.is_ball(self) -> Bool { @char is '●' | '◆' | '✱' }
 
 fn Glyph.is_arrow(self) -> Bool { @char is '←'..='↓' }
 
+fn Glyph.is_box(self) -> Bool { @char is '□' | '⊡' | '⊠' | '▨' }
+
 fn way_to_chalk(game: Game) -> Direction {
   Direction.all.min_by(way => {
     cell = game.beetle.cell.neighbor(way) else game.beetle.cell
@@ -278,7 +280,8 @@ test "each cell has the color and the pattern of its kind of floor" {
         Glyph { char, style } = picture.at(place)
         if char.is_digit() { continue }
 
-        is_drawn_over = picture.at(place).is_ball() or char is '⠁'..='⣿' | '←'..='↓'
+        is_drawn_over =
+          picture.at(place).is_ball() or picture.at(place).is_box() or char is '⠁'..='⣿' | '←'..='↓'
         expect style.background == background
         expect is_drawn_over or char == pattern.char_list()[half]
       }
@@ -562,4 +565,51 @@ test "the sheltered beetle can't pass for another look, the chalk or the floor, 
   style = Style { color, background: sheltered.background }
   reduced = as_sent(style, :ansi16)
   expect Glyph { char: '@', style }.stands_out() and reduced.color != reduced.background
+}
+
+// Moments from several games, and from dens that are clear, closing and all but clear.
+fn den_sample() -> List<Game> {
+  sample()
+    + [game.game_beside_clear_den(1, 3), game.game_with_closing_den(), game.game_with_one_stray()]
+}
+
+test "just the den's cells have boxes, which stand out and tell each kind of floor without color" {
+  var boxes_seen = Set<Char>()
+  for game in den_sample() {
+    picture = Picture(game)
+    cells = floor.cells.filter(cell => game.dens.current is some(den) and den.has(cell))
+    expect Set.of(cells.map(cell => halves_of(cell)[1]))
+      .has_all(picture.places_of(glyph => glyph.is_box()))
+    for cell in cells {
+      glyph = picture.at(halves_of(cell)[1])
+      if cell == game.beetle.cell or cell == game.chalk.cell { continue }
+      if glyph.is_ball() or glyph.is_arrow() { continue }
+
+      box = match expected_look(game, cell).1 {
+        "· " => '⊡'
+        "× " => '⊠'
+        "░░" => '▨'
+        else => '□'
+      }
+
+      reduced = as_sent(glyph.style, :ansi16)
+      expect glyph.char == box and glyph.stands_out() and reduced.color != reduced.background
+      boxes_seen.add(box)
+    }
+  }
+
+  expect boxes_seen.size == 4
+}
+
+// Returns the picture's characters from one cell to another, as a terminal with NO_COLOR shows
+// them.
+fn Picture.text(self, top_left: (Int, Int), bottom_right: (Int, Int)) -> List<Text> {
+  @rows[10 + top_left.1..11 + bottom_right.1].map(glyphs => {
+    glyphs[36 + 2 * top_left.0..38 + 2 * bottom_right.0].map(glyph => "{glyph.char}").join("")
+  })
+}
+
+test "the den doesn't hide the beetle or the chalk" {
+  game = game.game_with_den((4, 7), (3, 6), [game.ball_at(9000, 0, :right)])
+  expect Picture(game, :no_color).text((3, 6), (5, 8)) == ["}\{ □ □", " □ □ □", " □[] □"]
 }

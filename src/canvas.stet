@@ -101,7 +101,14 @@ pub spec fn Canvas.char_at(self, point: Point) -> Char? {
 }
 
 // Draws a character at a point of the table, on the felt unless it has its own background.
-pub fn Canvas.mark(edit self, point: Point, char: Char, color: Color, background: Color? = none) {
+pub fn Canvas.mark(
+  edit self,
+  point: Point,
+  char: Char,
+  color: Color,
+  background: Color? = none,
+  is_reversed: Bool = false,
+) {
   claim @char_at(point) == char
   claim every other: Point {
     @char_at(other) == char or @char_at(other) == (old self).char_at(other)
@@ -116,7 +123,12 @@ pub fn Canvas.mark(edit self, point: Point, char: Char, color: Color, background
 
   edit tile = @tile_at(point)
   tile.char = char
-  tile.style = Style { color, background: background else tile.felt, bold: true }
+  tile.style = Style {
+    color,
+    background: background else tile.felt,
+    bold: true,
+    reverse: is_reversed,
+  }
 }
 
 // Draws one of the eight dots of a braille character, and keeps any others that it has.

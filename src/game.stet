@@ -105,6 +105,13 @@ pub fn Game.ground(self, cell: Cell) -> Ground {
 
 pub fn Game.is_sheltered(self) -> Bool { @ground(@beetle.cell) is :safe }
 
+// Returns whether this ball's territory reaches a cell of the den.
+pub fn Game.is_stray(self, ball: Ball) -> Bool {
+  @dens.current is some(den) and not den.is_spared_by(ball.territory)
+}
+
+pub fn Game.strays(self) -> List<Ball> { @balls.filter(ball => @is_stray(ball)) }
+
 spec fn is_outside(cell: Cell, ball: Ball) -> Bool {
   every point: Point {
     if cell.has(point) { not ball.territory.covers(point.x, point.y) }

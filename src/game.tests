@@ -349,7 +349,7 @@ test "with no shove, the first den waits for the second ball, and comes if that 
   for seed in 0..60 {
     var game = Game(u64(seed))
     while game.now < 225 {
-      expect game.dens.current is none
+      expect game.dens.current is none and game.strays().is_empty()
       game.tick()
     }
 
@@ -357,6 +357,7 @@ test "with no shove, the first den waits for the second ball, and comes if that 
     expect (game.dens.current is none) == game.places().is_empty()
     if not game.balls[1].territory.spares(Cell { column: 0, row: 0 }) {
       expect game.dens.current is some(den) and game.places().has(den)
+      expect game.strays() == [game.balls[1]]
       dens_seen += 1
     }
   }
@@ -364,11 +365,18 @@ test "with no shove, the first den waits for the second ball, and comes if that 
   expect dens_seen > 20
 }
 
+// The only ball is exactly at (0, -7), where a shove would send it down.
+pub fn game_above_the_middle() -> Game {
+  Game {
+    ..game_with([ball_at(0, -14_000, :right)]),
+    beetle: beetle.beetle_at(Cell { column: 0, row: -9 }),
+  }
+}
+
 test "a ball that's shoved down the middle brings a den on the next tick, at any of 27 places" {
   var counts = Map<Den, Int>()
   for seed in 0..1080 {
-    var game = Game { ..game_with([ball_at(0, -14_000, :right)]), dens: Dens(u64(seed)) }
-    game.beetle = beetle.beetle_at(Cell { column: 0, row: -9 })
+    var game = Game { ..game_above_the_middle(), dens: Dens(u64(seed)) }
     game.shove()
     expect game.balls == [ball_at(0, -14_000, :down)] and game.dens.current is none
     game.tick()
@@ -529,4 +537,16 @@ test "the next den may be exactly 7 cells from the last, but no nearer" {
 
   expect seen == Set.of(game.places())
   expect seen.has(den_at(7, 0)) and seen.has(den_at(6, 4)) and not seen.has(den_at(6, 3))
+}
+
+// A dozen strays that still leave most of the refuge, at a score of four digits.
+pub fn game_with_full_status() -> Game {
+  var game = game_with_den(
+    (0, 4),
+    (0, 0),
+    List.filled_by(12, i => ball_at(3000 * i - 18_000, -10_000, :right)),
+  )
+  game.chalk = chalk.chalk_at(Cell { column: 4, row: 8 }, 9999, 999)
+  game.tick()
+  game
 }

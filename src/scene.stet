@@ -75,6 +75,7 @@ pub fn draw(game: Game) -> Canvas {
   if game.announced is some(next) { draw_preview(edit picture, next.ball, game.now) }
   for ball in game.balls { draw_tail(edit picture, ball) }
   if game.dens.current is some(den) { draw_den(edit picture, game, den) }
+  draw_brackets(edit picture, game.strays())
   picture.fill(game.chalk.cell, ['[', ']'], chalk_style)
   if game.aim() is some(aim) { draw_aim(edit picture, game.balls[aim.index], aim.direction) }
   draw_beetle(edit picture, game)
@@ -85,7 +86,7 @@ pub fn draw(game: Game) -> Canvas {
     invariant shows_shelter_truly(picture, game)
 
     shape = ball.territory.shape()
-    picture.mark(ball.at, ball_char(shape), ball_color(shape))
+    picture.mark(ball.at, ball_char(shape), ball_color(shape), is_reversed: game.is_stray(ball))
   }
 
   picture
@@ -132,6 +133,17 @@ fn shaded_felt(shape: Shape) -> Felt {
 fn draw_den(edit picture: Canvas, game: Game, den: Den) {
   for cell in den.cells() {
     picture.mark(cell.center(), den_box(felt_of(game, cell).pattern[0]), den_color)
+  }
+}
+
+// Puts each stray in brackets. Either one alone shows which ball is meant, since the other may be
+// drawn over. One side is done at a time, so that strays can't take both from each other.
+fn draw_brackets(edit picture: Canvas, strays: [Ball]) {
+  for (side, bracket) in [(1, ')'), (-1, '(')] {
+    for ball in strays {
+      beside = Point { x: ball.at.x + side * floor.half_cell, y: ball.at.y }
+      picture.mark(beside, bracket, ball_color(ball.territory.shape()))
+    }
   }
 }
 

@@ -55,6 +55,8 @@ fn Glyph.is_arrow(self) -> Bool { @char is '←'..='↓' }
 
 fn Glyph.is_box(self) -> Bool { @char is '□' | '⊡' | '⊠' | '▨' }
 
+fn Glyph.is_bracket(self) -> Bool { @char is '(' | ')' }
+
 fn way_to_chalk(game: Game) -> Direction {
   Direction.all.min_by(way => {
     cell = game.beetle.cell.neighbor(way) else game.beetle.cell
@@ -280,8 +282,10 @@ test "each cell has the color and the pattern of its kind of floor" {
         Glyph { char, style } = picture.at(place)
         if char.is_digit() { continue }
 
-        is_drawn_over =
-          picture.at(place).is_ball() or picture.at(place).is_box() or char is '⠁'..='⣿' | '←'..='↓'
+        is_drawn_over = picture.at(place).is_ball()
+          or picture.at(place).is_box()
+          or picture.at(place).is_bracket()
+          or char is '⠁'..='⣿' | '←'..='↓'
         expect style.background == background
         expect is_drawn_over or char == pattern.char_list()[half]
       }
@@ -583,7 +587,7 @@ test "just the den's cells have boxes, which stand out and tell each kind of flo
     for cell in cells {
       glyph = picture.at(halves_of(cell)[1])
       if cell == game.beetle.cell or cell == game.chalk.cell { continue }
-      if glyph.is_ball() or glyph.is_arrow() { continue }
+      if glyph.is_ball() or glyph.is_arrow() or glyph.is_bracket() { continue }
 
       box = match expected_look(game, cell).1 {
         "· " => '⊡'
@@ -612,4 +616,62 @@ fn Picture.text(self, top_left: (Int, Int), bottom_right: (Int, Int)) -> List<Te
 test "the den doesn't hide the beetle or the chalk" {
   game = game.game_with_den((4, 7), (3, 6), [game.ball_at(9000, 0, :right)])
   expect Picture(game, :no_color).text((3, 6), (5, 8)) == ["}\{ □ □", " □ □ □", " □[] □"]
+}
+
+// Works out whether a ball reaches the den from its territory, without asking `Game.is_stray`.
+fn reaches_den(game: Game, ball: Ball) -> Bool {
+  middle = game.dens.current?.middle else return false
+  floor.cells.any(cell => {
+    cell.center().distance_squared(middle.center()) < 3000 * 3000
+      and not ball.territory.spares(cell)
+  })
+}
+
+test "just the strays are reversed and in brackets, which give way to all that matters more" {
+  var counts = Set<Int>()
+  for game in den_sample() + [game.game_with_full_status()] {
+    picture = Picture(game)
+    var reversed = Map<Place, Bool>(), brackets = Map<Place, Char>()
+    for ball in game.balls {
+      (column, row) = place_at(ball.at)
+      reversed[(column, row)] = reaches_den(game, ball)
+      if reaches_den(game, ball) {
+        brackets[(column - 1, row)] = '('
+        _ = brackets.get_or_insert((column + 1, row), ')')
+      }
+    }
+
+    covered =
+      [game.beetle.cell, game.chalk.cell].flat_map(cell => halves_of(cell).map(half => half))
+    brackets.retain((place, _) => {
+      glyph = picture.at(place)
+      not (covered.has(place) or glyph.is_ball() or glyph.is_arrow() or glyph.char.is_digit())
+    })
+
+    reversed.retain((_, is_reversed) => is_reversed)
+    expect picture.places_of(glyph => glyph.style.reverse) == Set.of(reversed.keys())
+    expect picture.places_of(glyph => glyph.is_bracket()) == Set.of(brackets.keys())
+    for place, bracket in brackets {
+      glyph = picture.at(place)
+      reduced = as_sent(glyph.style, :ansi16)
+      expect glyph.char == bracket and glyph.stands_out() and reduced.color != reduced.background
+    }
+
+    counts.add(reversed.size)
+  }
+
+  expect [0, 1, 2, 3, 12].all(count => counts.has(count))
+}
+
+test "without color, the characters show the den, its safe cells and which ball is the stray" {
+  picture = Picture(game.game_with_one_stray(), :no_color)
+  expect picture.text((8, -1), (12, 1)) == ["⡀  □·⊡·⊡· ", " ←(◆)⊡@@· ", "⠁  □·⊡·⊡· "]
+  expect picture.places_of(glyph => glyph.is_bracket()) == Set.of([(54, 10), (56, 10)])
+  expect picture.places_of(glyph => glyph.style.reverse) == Set.of([(55, 10)])
+}
+
+test "a stray's brackets don't hide the beetle, the chalk or another ball" {
+  balls = [4000, 9000, 12_000, 13_000].map(x => game.ball_at(x, 16_000, :down))
+  picture = Picture(game.game_with_den((0, 0), (3, 8), balls))
+  expect picture.text((1, 8), (7, 8)) == [" ←(◆}\{[]◆)(◆◆)"]
 }

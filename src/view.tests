@@ -412,11 +412,47 @@ fn Player.status(edit self) -> Text { copy @screen().lines()[0].trim() }
 
 test "a den that's cleared just before a pause is won on the first tick after it" {
   var player = player_in(game.game_dazed_in_den())
+  expect player.status().contains("Strays 1 ") and player.screen().contains("(◆)")
   player.press(" ")
+  expect player.status().contains("Strays 0 ") and not player.screen().contains("(")
   player.press("p")
   player.wait(100)
+  expect player.status().contains("Strays 0 ")
   expect player.status().starts_with("Score 0 ") and player.status().ends_with("♥ ♡ ♡")
   player.press("p")
   player.wait(1)
   expect player.status().starts_with("Score 3 ") and player.status().ends_with("♥ ♥ ♡")
+}
+
+test "the status line counts a stray from the tick that a shove brings the first den" {
+  var player = player_in(game.game_above_the_middle())
+  player.press(" ")
+  expect not player.status().contains("Strays")
+  player.wait(1)
+  expect player.status().contains("Strays 1 ") and player.screen().contains("(◆)")
+}
+
+test "a ball that reaches just one column of the den is the one stray, though the beetle is safe" {
+  var player = player_in(game.game_with_one_stray())
+  player.wait(5)
+  expect player.status().starts_with("Score 0 ") and player.status().contains("Strays 1 ")
+  expect player.beetle() == "@@" and player.screen().count("(") == 1
+}
+
+test "a ball that will take the den is only counted once it enters" {
+  var player = player_in(game.game_with_closing_den())
+  player.press("a")
+  for _ in 0..75 {
+    expect player.status().contains("Strays 0 ") and not player.screen().contains("(")
+    player.wait(1)
+  }
+
+  expect player.status().starts_with("Score 0 ") and player.status().contains("Strays 1 ")
+}
+
+test "the status line fits 74 columns with a score of four digits and a dozen strays" {
+  var player = player_in(game.game_with_full_status())
+  player.session.resize((74, 24))
+  expect player.status()
+    == "Score 9999   Next chalk +13   Balls 12   Safe cells 191   Strays 12 ♥ ♥ ♥"
 }

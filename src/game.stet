@@ -31,7 +31,8 @@ const shade_ticks = 30
 const first_ball = Ball(Point { x: -23_000, y: -13_000 }, toward(:right))
 
 // What a shove would do: send the ball at this index in this direction.
-pub data Aim { index: Size, direction: Direction }
+// It `spares_den` if there's a den, and the ball's new territory would be clear of it.
+pub data Aim { index: Size, direction: Direction, spares_den: Bool }
 
 type Shade { territory: Territory, until: Int }
 
@@ -149,7 +150,10 @@ pub fn Game.aim(self) -> Aim? {
   center = @beetle.cell.center()
   index = try @balls.find_min_by(ball => ball.at.distance_squared(center))
   if not @can_shove() or not is_in_reach(@balls[index], @beetle) { return none }
-  Aim { index, direction: away_from(center, @balls[index].at) }
+
+  direction = away_from(center, @balls[index].at)
+  shoved = Ball(@balls[index].at, toward(direction))
+  Aim { index, direction, spares_den: @dens.current is not none and not @is_stray(shoved) }
 }
 
 // The square of the distance from the middle of the beetle to a ball.
@@ -207,6 +211,11 @@ pub fn Game.shove(edit self) {
       and @balls[aim.index].velocity == toward(aim.direction)
       and @shaded() == @balls[aim.index].territory
       and every i, ball in old @balls { i == aim.index or @balls[i] == ball }
+  }
+
+  // The aim foretells whether the ball will be a stray.
+  claim if (old self).aim() is some(aim) {
+    aim.spares_den == (@dens.current is not none and not @is_stray(@balls[aim.index]))
   }
 
   if not @can_shove() { return }

@@ -8,7 +8,7 @@ import ./ball { Ball, nearest, toward }
 import ./canvas { Canvas, Felt }
 import ./den { Den }
 import ./floor { Cell, Direction, Point }
-import ./game { Announcement, Game, reach }
+import ./game { Aim, Announcement, Game, reach }
 import ./territory { Shape }
 
 // A ball's look tells what kind of territory it has, so that the odd one out is easy to spot.
@@ -30,11 +30,15 @@ table shade_color(shape: Shape) -> Color {
   :whole_table   => :numbered(52)
 }
 
-table arrow(direction: Direction) -> Char {
-  :up    => '↑'
-  :down  => '↓'
-  :left  => '←'
-  :right => '→'
+table arrow(direction: Direction, is_doubled: Bool) -> Char {
+  :up    | false => '↑'
+  :down  | false => '↓'
+  :left  | false => '←'
+  :right | false => '→'
+  :up    | true  => '⇑'
+  :down  | true  => '⇓'
+  :left  | true  => '⇐'
+  :right | true  => '⇒'
 }
 
 // A cell of the den has a box beside the floor's own pattern. The box repeats that pattern, so the
@@ -77,7 +81,7 @@ pub fn draw(game: Game) -> Canvas {
   if game.dens.current is some(den) { draw_den(edit picture, game, den) }
   draw_brackets(edit picture, game.strays())
   picture.fill(game.chalk.cell, ['[', ']'], chalk_style)
-  if game.aim() is some(aim) { draw_aim(edit picture, game.balls[aim.index], aim.direction) }
+  if game.aim() is some(aim) { draw_aim(edit picture, game.balls[aim.index], aim) }
   draw_beetle(edit picture, game)
   if game.announced is some(next) { draw_countdown(edit picture, next, game.now) }
   for at, ball in game.balls {
@@ -157,10 +161,15 @@ fn draw_reach(edit picture: Canvas, center: Point) {
 
 // Points the way that a shove would send the ball, in the color that the ball would then have. If
 // the ball is by the cushion, the arrow may be on it.
-fn draw_aim(edit picture: Canvas, ball: Ball, direction: Direction) {
+fn draw_aim(edit picture: Canvas, ball: Ball, aim: Aim) {
+  direction = aim.direction
   shape = Ball(ball.at, toward(direction)).territory.shape()
   (x, y) = (direction.across * floor.cell_size, direction.downward * floor.cell_size)
-  picture.mark(Point { x: ball.at.x + x, y: ball.at.y + y }, arrow(direction), ball_color(shape))
+  picture.mark(
+    Point { x: ball.at.x + x, y: ball.at.y + y },
+    arrow(direction, aim.spares_den),
+    ball_color(shape),
+  )
 }
 
 // Dots the start of an announced ball's path.

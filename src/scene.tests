@@ -51,7 +51,7 @@ fn Picture.places_of(self, is_wanted: fn(Glyph) -> Bool) -> Set<Place> {
 
 fn Glyph.is_ball(self) -> Bool { @char is '●' | '◆' | '✱' }
 
-fn Glyph.is_arrow(self) -> Bool { @char is '←'..='↓' }
+fn Glyph.is_arrow(self) -> Bool { @char is '←'..='↓' | '⇐'..='⇓' }
 
 fn Glyph.is_box(self) -> Bool { @char is '□' | '⊡' | '⊠' | '▨' }
 
@@ -285,7 +285,8 @@ test "each cell has the color and the pattern of its kind of floor" {
         is_drawn_over = picture.at(place).is_ball()
           or picture.at(place).is_box()
           or picture.at(place).is_bracket()
-          or char is '⠁'..='⣿' | '←'..='↓'
+          or picture.at(place).is_arrow()
+          or char is '⠁'..='⣿'
         expect style.background == background
         expect is_drawn_over or char == pattern.char_list()[half]
       }
@@ -361,9 +362,17 @@ test "the ring is three and a half cells from the beetle, and is gone while a sh
   }
 }
 
+// A shove in each direction that would leave its ball clear of the den.
+fn shoves_that_clear() -> List<Game> {
+  Direction.all.map(way => {
+    ball = game.ball_at(4000 * way.across, 10_000 + 4000 * way.downward, :up)
+    game.game_with_den((10, 0), (0, 5), [ball])
+  })
+}
+
 test "there's an arrow just when a shove would turn a ball, a cell from it the way it then goes" {
   var arrows_seen = Set<Char>()
-  for before in [u64(1), 2, 3, 4].flat_map(seed => played(seed)) {
+  for before in [u64(1), 2, 3, 4].flat_map(seed => played(seed)) + shoves_that_clear() {
     if before.aim() is none and before.now % 23 != 0 { continue }
 
     picture = Picture(before)
@@ -382,12 +391,16 @@ test "there's an arrow just when a shove would turn a ball, a cell from it the w
     if picture.at(place).is_ball() or char.is_digit() { continue }
 
     expect arrows == Set.of([place])
-    expect char == if x < 0 { '←' } else if x > 0 { '→' } else if y < 0 { '↑' } else { '↓' }
+
+    // It's doubled just when there's a den, and the shove leaves that ball clear of it.
+    is_doubled = after.dens.current is not none and not reaches_den(after, ball)
+    [left, right, up, down] = if is_doubled { ['⇐', '⇒', '⇑', '⇓'] } else { ['←', '→', '↑', '↓'] }
+    expect char == if x < 0 { left } else if x > 0 { right } else if y < 0 { up } else { down }
     expect style.color == ball_color(ball.territory.shape())
     arrows_seen.add(char)
   }
 
-  expect arrows_seen.size == 4
+  expect arrows_seen.size == 8
 }
 
 test "the picture has room for the arrow, wherever a ball touches the cushion" {
@@ -397,10 +410,10 @@ test "the picture has room for the arrow, wherever a ball touches the cushion" {
     at = Point { x: nearest(32_999.0 * angle.cos()), y: nearest(18_499.0 * angle.sin()) }
     ball = Ball(at, toward(:right))
     var picture = Canvas(_ => plain_felt), frame = Frame.new((74, 21))
-    draw_aim(edit picture, ball, direction)
+    draw_aim(edit picture, ball, Aim { index: 0, direction, spares_den: false })
     picture.show(edit frame)
     (column, row) = place_at(beside(ball, direction))
-    expect frame.text().lines()[row].char_list()[column] == arrow(direction)
+    expect frame.text().lines()[row].char_list()[column] == arrow(direction, false)
   }
 }
 
@@ -673,5 +686,5 @@ test "without color, the characters show the den, its safe cells and which ball 
 test "a stray's brackets don't hide the beetle, the chalk or another ball" {
   balls = [4000, 9000, 12_000, 13_000].map(x => game.ball_at(x, 16_000, :down))
   picture = Picture(game.game_with_den((0, 0), (3, 8), balls))
-  expect picture.text((1, 8), (7, 8)) == [" ←(◆}\{[]◆)(◆◆)"]
+  expect picture.text((1, 8), (7, 8)) == [" ⇐(◆}\{[]◆)(◆◆)"]
 }

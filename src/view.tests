@@ -1,6 +1,7 @@
 // A Session runs the view with no terminal.
 import random
 import extra/tui { Frame }
+import ./ball { Ball, at_angle }
 import ./floor { Cell }
 
 type Player { app: App, session: ui.Session }
@@ -455,4 +456,35 @@ test "the status line fits 74 columns with a score of four digits and a dozen st
   player.session.resize((74, 24))
   expect player.status()
     == "Score 9999   Next chalk +13   Balls 12   Safe cells 191   Strays 12 ♥ ♥ ♥"
+}
+
+test "the arrow is doubled just when the shove leaves its ball unmarked, whatever it was before" {
+  // Any ball at (6, -1) is a stray already, so the last row has one that a plain arrow spoils.
+  (at, row, was_stray, arrow, is_stray_after) = each(
+    ((4, -2), -2, true, "⇒", false),
+    ((4, -2), -2, false, "⇒", false),
+    ((4, -1), -1, true, "→", true),
+    ((6, 0), -2, false, "↑", true),
+  )
+  ball = Ball(Cell { column: 6, row }.center(), at_angle(if was_stray { 1.0 } else { 0.15 }))
+  var player = player_in(game.game_with_den((0, 0), at, [ball]))
+  expect player.screen().lines()[1..22].join("").contains(arrow)
+  expect player.screen().contains("(") == was_stray
+  player.press(" ")
+  expect player.screen().contains("(") == is_stray_after
+  expect player.status().contains(if is_stray_after { "Strays 1 " } else { "Strays 0 " })
+}
+
+test "with no den, nothing is marked and the arrow is plain, up to the second ball's entry" {
+  var player = Player(each(u64(1), 2, 3)), arrows_seen = 0
+  player.walk("wwww")
+  while player.app.game.now < 225 {
+    screen = player.screen()
+    expect not screen.contains("Strays")
+      and not screen.char_list().any(char => char is '□' | '⊡' | '⊠' | '(' | ')' | '⇐'..='⇓')
+    if screen.char_list().any(char => char is '←'..='↓') { arrows_seen += 1 }
+    player.wait(1)
+  }
+
+  expect arrows_seen > 0
 }

@@ -57,13 +57,15 @@ pub type Dens {
 // Dens have a stream of their own, so that they don't change the balls or the chalk of a seed.
 pub fn Dens.new(seed: u64) -> Dens { Dens { rng: random.stream(seed, 1) } }
 
+pub fn worth(ball_count: Size) -> Int { points_per_ball * ball_count }
+
 // Scores the den that's on the table, and takes it away.
 pub fn Dens.win(edit self, ball_count: Size) {
   proved require @current is not none
 
   @last_won = @current.take()
   @won += 1
-  @score += points_per_ball * ball_count
+  @score += worth(ball_count)
 }
 
 // Makes a den appear, if there's none and there's a place for one. `opening` is the territory that

@@ -27,6 +27,9 @@ const recovery_ticks = 12
 // How long a shoved ball's new territory is shaded.
 const shade_ticks = 30
 
+// How long the player is told what a den won.
+const prize_ticks = 50
+
 // The first ball always circles the beetle, to show what a refuge is.
 const first_ball = Ball(Point { x: -23_000, y: -13_000 }, toward(:right))
 
@@ -35,6 +38,9 @@ const first_ball = Ball(Point { x: -23_000, y: -13_000 }, toward(:right))
 pub data Aim { index: Size, direction: Direction, spares_den: Bool }
 
 type Shade { territory: Territory, until: Int }
+
+// What a den won. It has no life if the beetle had lost none.
+pub data Prize { points: Int, has_life: Bool, until: Int }
 
 pub data Announcement { ball: Ball, enters_at: Int }
 
@@ -57,6 +63,7 @@ pub type Game {
   announces_at: Int = 0,
   next_shove_at: Int = 0,
   shade: Shade? = none,
+  prize: Prize? = none,
   rng: random.Rng,
 }
   // An announced ball is never overdue.
@@ -233,6 +240,11 @@ pub fn Game.shaded(self) -> Territory? {
   if @shade is some(shade) and @now < shade.until { shade.territory } else { none }
 }
 
+// Returns the prize of a den that was just won.
+pub fn Game.recent_prize(self) -> Prize? {
+  if @prize is some(prize) and @now < prize.until { prize } else { none }
+}
+
 pub fn Game.tick(edit self) {
   require not @is_over()
   claim @now == old @now + 1
@@ -315,9 +327,11 @@ pub fn Game.tick(edit self) {
 }
 
 fn Game.look_for_den(edit self) {
-  if @dens.current is some(den) and den.has(@beetle.cell) and @is_clear(den) {
+  if @dens.current is some(current) and current.has(@beetle.cell) and @is_clear(current) {
+    has_life = @lives < starting_lives
+    if has_life { @lives += 1 }
     @dens.win(@balls.size)
-    if @lives < starting_lives { @lives += 1 }
+    @prize = Prize { points: den.worth(@balls.size), has_life, until: @now + prize_ticks }
   }
 
   @dens.place(first_ball.territory, @balls)

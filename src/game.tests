@@ -550,3 +550,12 @@ pub fn game_with_full_status() -> Game {
   game.tick()
   game
 }
+
+// A den has just been won, and a ball will be announced on the next tick.
+pub fn game_just_won_before_countdown() -> Game {
+  var game = Game { ..game_with_den((0, 0), (0, 0), [first_ball]), announces_at: 2 }
+  game.tick()
+  game
+}
+
+pub fn without_den(game: Game) -> Game { Game { ..game, dens: Dens(1) } }

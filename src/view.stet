@@ -136,6 +136,15 @@ fn advice(game: Game) -> Run {
     }
   }
 
+  if game.recent_prize() is some(prize) {
+    and_life = if prize.has_life { " and a life" } else { "" }
+    return Run {
+      text: "You won the den: {prize.points} points{and_life}!",
+      style: Style { color: :green, bold: true },
+    }
+  }
+
+  if game.dens.current is not none { return Run { text: den_advice(game) } }
   if refuge_size(game) < roomy_refuge { return Run { text: herding_advice(game) } }
   if game.chalk.has_sheltered {
     return Run { text: "Watch for a gap, and run for the chalk []." }
@@ -143,6 +152,15 @@ fn advice(game: Game) -> Run {
 
   Run {
     text: "Touch the dotted refuge, and the next chalk is worth {chalk.sheltered_worth(game.balls.size)}.",
+  }
+}
+
+// Those rows are as far out as the first ball's path, so that shove clears a den wherever it is.
+fn den_advice(game: Game) -> Str {
+  if game.strays().is_empty() {
+    "No strays are left. Run to the den!"
+  } else {
+    "To clear the den, shove strays ⇐ or ⇒ in the top or bottom three rows."
   }
 }
 

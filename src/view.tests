@@ -1,8 +1,10 @@
 // A Session runs the view with no terminal.
 import random
 import extra/tui { Frame }
-import ./ball { Ball, at_angle }
+import ./ball { Ball, at_angle, toward }
+import ./den { Den }
 import ./floor { Cell }
+import ./game { without_den }
 
 type Player { app: App, session: ui.Session }
 
@@ -307,8 +309,10 @@ test "the advice follows the game: shelter, then run, and herd once the refuge i
       game.tick()
       if game.now % 50 != 0 or game.announced is not none or refuge_size(game) >= 16 { continue }
 
+      // A refuge that small always brings a den. There's none only from a shove to the next tick.
+      expect advice(game).text.starts_with("To clear the den")
       lead = game.balls.sum(ball => ball.territory.edge.sign())
-      expect advice(game).text
+      expect advice(without_den(game)).text
         .starts_with(if lead >= 0 { "To clear the middle" } else { "To clear the ends" })
       kinds_seen.add(lead >= 0)
     }
@@ -487,4 +491,58 @@ test "with no den, nothing is marked and the arrow is plain, up to the second ba
   }
 
   expect arrows_seen > 0
+}
+
+fn Player.message(edit self) -> Text { copy @screen().lines()[22].trim() }
+
+test "the advice is to run to a den with no strays, and then for 50 ticks says what it won" {
+  (lives, news) =
+    each((2, "You won the den: 9 points and a life!"), (3, "You won the den: 9 points!"))
+  var player = player_in(game.game_beside_clear_den(3, lives))
+  expect player.message() == "No strays are left. Run to the den!"
+  player.press("d")
+  for _ in 0..50 {
+    player.wait(1)
+    expect player.message() == news
+  }
+
+  player.wait(1)
+  expect player.message().starts_with("Watch for a gap")
+}
+
+test "a win is reported before the next den's advice" {
+  var player = player_in(game.game_dazed_in_den())
+  player.press(" ")
+  player.wait(50)
+  expect player.message() == "You won the den: 3 points and a life!"
+  player.wait(1)
+  expect player.message().starts_with("To clear the den")
+}
+
+test "a countdown comes before a den's advice, and before a win" {
+  var player = player_in(game.game_with_closing_den())
+  expect player.message().starts_with("New ball in 3")
+  player.app.game = game.game_just_won_before_countdown()
+  expect player.message().starts_with("You won")
+  player.wait(1)
+  expect player.message().starts_with("New ball in 3")
+}
+
+test "the shove that's advised clears any den, from anywhere in the rows that it names" {
+  var player = player_in(game.game_with_one_stray())
+  player.session.resize((74, 24))
+  expect player.message()
+    == "To clear the den, shove strays ⇐ or ⇒ in the top or bottom three rows."
+
+  opening = Game(1)
+  dens = floor.cells
+    .map(middle => Den { middle })
+    .filter(den => den.cells().all(cell => opening.ground(cell) is :safe))
+  way = each(Direction.left, :right)
+  offset = each(-1000, 0, 999)
+  for cell in floor.cells.filter(cell => cell.row.abs() >= 7) {
+    at = cell.center().moved(offset, offset) else continue
+    territory = Ball(at, toward(way)).territory
+    expect dens.all(den => den.is_spared_by(territory))
+  }
 }

@@ -1,5 +1,4 @@
-// A game's dens, with this one on the table.
-pub fn dens_with(den: Den) -> Dens { Dens { ..Dens(1), current: den } }
+pub fn with_current(dens: Dens, den: Den) -> Dens { Dens { ..dens, current: den } }
 
 pub fn reseeded(dens: Dens, seed: Int) -> Dens { Dens { ..dens, rng: random.new(seed) } }
 

@@ -428,7 +428,7 @@ test "a seed brings the same balls and chalk as it did before there were dens" {
 pub fn game_with_den(middle: (Int, Int), at: (Int, Int), balls: List<Ball>) -> Game {
   Game {
     ..game_with(balls),
-    dens: den.dens_with(den_at(middle.0, middle.1)),
+    dens: den.with_current(Dens(1), den_at(middle.0, middle.1)),
     beetle: beetle.beetle_at(Cell { column: at.0, row: at.1 }),
   }
 }
@@ -559,3 +559,16 @@ pub fn game_just_won_before_countdown() -> Game {
 }
 
 pub fn without_den(game: Game) -> Game { Game { ..game, dens: Dens(1) } }
+
+// Wins a den with each of these numbers of balls, and leaves the beetle a tick from its last hit.
+pub fn game_about_to_end(chalk_score: Int, pieces: Int, ball_counts: [Size]) -> Game {
+  var game = game_with([first_ball])
+  game.chalk = chalk.chalk_at(Cell { column: 4, row: 8 }, chalk_score, pieces)
+  for count in ball_counts {
+    game.balls = List.filled(count, first_ball)
+    game.dens = den.with_current(game.dens, den_at(0, 0))
+    game.tick()
+  }
+
+  Game { ..game, balls: [ball_at(-700, 0, :right)], lives: 1 }
+}

@@ -119,11 +119,14 @@ fn message_for(app: App) -> Run {
     :title => Run { text: "" }
     :playing => advice(app.game)
     :paused => Run { text: "Paused", style: Style { bold: true } }
-    :over => Run {
-      text: "Squashed! You scored {app.game.score()} with {app.game.chalk.gathered.with_noun("piece", "pieces")} of chalk. Your best is {app.best}.",
-      style: Style { color: :red, bold: true },
-    }
+    :over => Run { text: final_score(app), style: Style { color: :red, bold: true } }
   }
+}
+
+fn final_score(app: App) -> Text {
+  pieces = app.game.chalk.gathered.with_noun("piece", "pieces")
+  dens = app.game.dens.won.with_noun("den", "dens")
+  "Squashed! Score {app.game.score()}: {pieces} of chalk and {dens}. Best {app.best}."
 }
 
 // Returns the one thing that the player most needs to know.

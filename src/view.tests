@@ -384,7 +384,7 @@ test "the best score outlasts a worse game" {
   while player.app.phase is :playing { player.app.tick() }
   player.press("\r")
   while player.app.phase is :playing { player.app.tick() }
-  expect player.screen().contains("You scored 0 with 0 pieces of chalk. Your best is 1.")
+  expect player.screen().contains("Score 0: 0 pieces of chalk and 0 dens. Best 1.")
 }
 
 test "long games of random keys can always be drawn, and never lose a life on a dotted cell" {
@@ -545,4 +545,23 @@ test "the shove that's advised clears any den, from anywhere in the rows that it
     territory = Ball(at, toward(way)).territory
     expect dens.all(den => den.is_spared_by(territory))
   }
+}
+
+test "the final score and the best include the dens, and the next game starts without one" {
+  var player = player_in(game.game_about_to_end(11, 4, [2, 3]))
+  player.session.resize((74, 24))
+  player.wait(1)
+  expect player.message() == "Squashed! Score 26: 4 pieces of chalk and 2 dens. Best 26."
+  player.press("\r")
+  dens = player.app.game.dens
+  expect dens.current is none and dens.last_won is none and dens.won == 0
+  expect player.status().starts_with("Score 0 ") and not player.status().contains("Strays")
+}
+
+test "the final score fits 74 columns with four digits in each of its numbers" {
+  var player = player_in(game.game_about_to_end(6999, 1000, List.filled(1000, 1)))
+  player.session.resize((74, 24))
+  player.wait(1)
+  expect player.message()
+    == "Squashed! Score 9999: 1,000 pieces of chalk and 1,000 dens. Best 9999."
 }

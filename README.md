@@ -24,6 +24,14 @@ Capitals work too.
 - Each new ball is counted down for three seconds. The refuge that it will take is marked `×`.
 - Chalk is worth 1 point. If you've touched a refuge since the last piece, it's worth 1 more for each ball.
 
+## Dens
+A den is a patch of 3 by 3 white boxes, which appears once a ball spoils part of the first refuge. Herd every ball clear of it, and stand in it while all nine cells are safe. That scores 3 for each ball in play and gives back a life, up to three. The next den is at least 7 cells away.
+
+- A den gives no shelter of its own. Each box shows its cell's floor: `⊡` is safe, `⊠` is closing, `▨` is shaded and `□` is none of those.
+- A *stray* is a ball whose territory reaches the den. Its sign is reversed and in brackets, as in `(●)`, and the status line counts the strays.
+- While there's a den, a doubled arrow, `⇑ ⇓ ⇐ ⇒`, means that the shove will leave that ball clear of it. A plain arrow means that the ball will be a stray.
+- A shove left or right in the top or bottom three rows clears any den. Most dens have easier ways too, so watch the arrow.
+
 ## What's proved
 **Balls**
 - A ball is always on the table and in its territory, which only a shove changes. Rolling and bouncing never panic, however long they go on.

@@ -5,7 +5,7 @@ import ./canvas { Canvas, Felt }
 import ./floor { Point }
 
 const felt = Color.numbered(22)
-const path: List<Point> = Ball(Point { x: 0, y: -14_600 }, toward(:right)).path(1500)
+const path: List<Point> = Ball(Point { x: 0, y: -16_000 }, toward(:right)).path(1500)
 
 const lines = [
   "SAFE INSIDE THE ELLIPSE",
@@ -16,6 +16,9 @@ const lines = [
   "While you are safe on it, you curl up like this: @@.",
   "Shove balls as they pass, to herd them all one way.",
   "Set out from a refuge, and chalk is worth more.",
+  "Clear a den □ and stand in it, for points and a life.",
+  "A ball that can still reach the den is a stray (●).",
+  "A doubled arrow ⇒ will shove a ball clear of it.",
   "",
   "Press Enter",
 ]

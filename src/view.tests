@@ -326,6 +326,9 @@ test "the title gives the rules, and waits for Enter" {
   player.wait(10)
   expect player.screen().contains("SAFE INSIDE THE ELLIPSE") and player.app.game.now == 0
   expect player.screen().contains("While you are safe on it, you curl up like this: @@.")
+  for words in ["a den □", "a stray (●)", "A doubled arrow ⇒"] {
+    expect player.screen().contains(words)
+  }
 }
 
 test "nothing moves during a pause, and keys that are pressed then are forgotten" {

@@ -13,13 +13,13 @@ const min_distance = 7 * cell_size
 pub data Den { middle: Cell }
   where middle.column.abs() <= last_column and middle.row.abs() <= last_row
 
-const everywhere: List<Den> = floor.cells.map(middle => Den { middle })
-
 pub fn Den.has(self, cell: Cell) -> Bool {
   (cell.column - @middle.column).abs() <= 1 and (cell.row - @middle.row).abs() <= 1
 }
 
 pub fn Den.cells(self) -> [Cell; 9] {
+  claim every cell: Cell { result.has(cell) == @has(cell) }
+
   [
     @cell(-1, -1),
     @cell(0, -1),
@@ -71,18 +71,55 @@ pub fn Dens.win(edit self, ball_count: Size) {
 // Makes a den appear, if there's none and there's a place for one. `opening` is the territory that
 // the game starts with.
 pub fn Dens.place(edit self, opening: Territory, balls: [Ball]) {
+  claim identical(self, Dens { ..old self, current: @current, rng: @rng })
+  claim if old @current is none {
+    @is_well_placed(opening, balls)
+  } else {
+    @current == old @current
+  }
+
   if @current is not none { return }
 
-  places = everywhere.filter(den => @is_place(den, opening, balls))
-  @current = @rng.choice(places)
+  places = floor.cells.filter(middle => @is_place(Den { middle }, opening, balls))
+  if @rng.choice(places) is some(middle) { @current = Den { middle } }
 }
 
 // A den can always be cleared, as the opening shows, and it always needs to be.
 fn Dens.is_place(self, den: Den, opening: Territory, balls: [Ball]) -> Bool {
+  claim result == allows(@last_won, den.middle, opening, balls)
+
   if @last_won is some(last)
       and den.middle.center().distance_squared(last.middle.center()) < min_distance * min_distance {
     return false
   }
 
   balls.any(ball => not ball.territory.spares(den.middle)) and den.is_spared_by(opening)
+}
+
+// Says that the den is in a place that's allowed, or that there's no den and no such place.
+pub spec fn Dens.is_well_placed(self, opening: Territory, balls: [Ball]) -> Bool {
+  if @current is some(den) {
+    allows(@last_won, den.middle, opening, balls)
+  } else {
+    every middle in floor.cells { not allows(@last_won, middle, opening, balls) }
+  }
+}
+
+// Says that the opening spares all nine cells, that a ball reaches the middle one, and that it's at
+// least 7 cells from the middle of the last den.
+spec fn allows(last: Den?, middle: Cell, opening: Territory, balls: [Ball]) -> Bool {
+  is_clearable = every cell: Cell {
+    if (cell.column - middle.column).abs() <= 1 and (cell.row - middle.row).abs() <= 1 {
+      opening.spares(cell)
+    }
+  }
+
+  is_far = if last is some(den) {
+    (x, y) = (middle.column - den.middle.column, middle.row - den.middle.row)
+    x * x + y * y >= 49
+  } else {
+    true
+  }
+
+  is_clearable and is_far and any ball in balls { not ball.territory.spares(middle) }
 }

@@ -65,6 +65,8 @@ pub type Game {
   shade: Shade? = none,
   prize: Prize? = none,
   rng: random.Rng,
+  // Whether a shove has turned a ball since the den appeared.
+  has_herded: ProofOnly<Bool> = proof_only(false),
 }
   // An announced ball is never overdue.
   claim if @announced is some(next) { @now < next.enters_at <= @now + warning_ticks }
@@ -77,9 +79,18 @@ pub type Game {
     any ball in @balls { ball.territory == shade.territory }
   }
 
+  // Until a shove, a ball still reaches the middle of the den.
+  claim if @dens.current is some(current) and not @has_herded {
+    any ball in @balls { not ball.territory.spares(current.middle) }
+  }
+
 pub fn Game.new(seed: u64) -> Game {
   claim result.balls.is_empty()
   claim result.announced is some(first) and first.enters_at == result.now + 75
+  claim result.dens.current is none and result.dens.last_won is none and result.score() == 0
+  claim every cell: Cell {
+    (result.ground(cell) is :safe) == first_ball.territory.spares(cell)
+  }
 
   Game {
     announced: Announcement { ball: first_ball, enters_at: warning_ticks },
@@ -115,6 +126,11 @@ pub fn Game.is_sheltered(self) -> Bool { @ground(@beetle.cell) is :safe }
 
 // Returns whether this ball's territory reaches a cell of the den.
 pub fn Game.is_stray(self, ball: Ball) -> Bool {
+  claim result
+    == (@dens.current is some(current) and not every cell: Cell {
+      if current.has(cell) { ball.territory.spares(cell) }
+    })
+
   @dens.current is some(den) and not den.is_spared_by(ball.territory)
 }
 
@@ -196,7 +212,10 @@ pub fn Game.shove(edit self) {
     chalk: @chalk,
     shade: @shade,
     next_shove_at: @next_shove_at,
+    has_herded: @has_herded,
   })
+
+  claim @has_herded == (old @has_herded or (old self).aim() is not none)
 
   // A shove that makes the beetle's cell safe is a touch. It does nothing else to the chalk.
   claim @chalk.has_sheltered
@@ -229,6 +248,7 @@ pub fn Game.shove(edit self) {
   if @aim() is some(aim) {
     @balls[aim.index] = Ball(@balls[aim.index].at, toward(aim.direction))
     @shade = Shade { territory: @balls[aim.index].territory, until: @now + shade_ticks }
+    @has_herded = proof_only(true)
     @note_shelter()
   }
 
@@ -300,6 +320,15 @@ pub fn Game.tick(edit self) {
   // Chalk is gathered just when the beetle is on it, and scores what it has earned.
   claim follows_chalk_rule(old @chalk, self)
 
+  // A den is won just when the beetle is in it and it's all safe, and another appears if it can.
+  claim follows_den_rule(old @dens, self)
+
+  // No den is won without a shove since it appeared.
+  claim if @dens.won != old @dens.won { old @has_herded }
+  claim if @dens.current is not none {
+    @has_herded == (old @has_herded and @dens.current == old @dens.current)
+  }
+
   @now += 1
 
   // This looks both before and after the balls roll, or the beetle could swap cells with one.
@@ -327,6 +356,17 @@ pub fn Game.tick(edit self) {
 }
 
 fn Game.look_for_den(edit self) {
+  claim identical(self, Game {
+    ..old self,
+    dens: @dens,
+    lives: @lives,
+    prize: @prize,
+    has_herded: @has_herded,
+  })
+
+  claim follows_den_rule(old @dens, self)
+  claim @lives == old @lives + if wins(old @dens.current, self) and old @lives < 3 { 1 } else { 0 }
+
   if @dens.current is some(current) and current.has(@beetle.cell) and @is_clear(current) {
     has_life = @lives < starting_lives
     if has_life { @lives += 1 }
@@ -334,10 +374,35 @@ fn Game.look_for_den(edit self) {
     @prize = Prize { points: den.worth(@balls.size), has_life, until: @now + prize_ticks }
   }
 
+  if @dens.current is none { @has_herded = proof_only(false) }
   @dens.place(first_ball.territory, @balls)
 }
 
-fn Game.is_clear(self, den: Den) -> Bool { den.cells().all(cell => @ground(cell) is :safe) }
+fn Game.is_clear(self, den: Den) -> Bool {
+  claim result == every cell: Cell {
+    if den.has(cell) { @ground(cell) is :safe }
+  }
+
+  den.cells().all(cell => @ground(cell) is :safe)
+}
+
+// Says that a den that's won scores 3 for each ball in play, and that any other stays where it is.
+// If that leaves none, the next appears, unless there's no place for it.
+spec fn follows_den_rule(before: Dens, game: Game) -> Bool {
+  after = game.dens
+  is_placed = after.is_well_placed(first_ball.territory, game.balls)
+  if wins(before.current, game) {
+    after.score == before.score + 3 * game.balls.size
+      and after.won == before.won + 1
+      and after.last_won == before.current
+      and is_placed
+  } else {
+    after.score == before.score
+      and after.won == before.won
+      and after.last_won == before.last_won
+      and if before.current is none { is_placed } else { after.current == before.current }
+  }
+}
 
 // Says that there's a den, that the beetle is on one of its nine cells, and that they're all safe.
 spec fn wins(current: Den?, game: Game) -> Bool {

@@ -152,6 +152,13 @@ pub fn Canvas.fill(edit self, cell: Cell, chars: [Char; 2], style: Style) {
     }
   }
 
+  // Filling a cell of the floor leaves the rest of the picture alone, out to its sides.
+  claim every point: Point {
+    if cell.is_floor() and not cell.has(point) and point.x.abs() < 37_000 {
+      @char_at(point) == (old self).char_at(point)
+    }
+  }
+
   center = cell.center()
   for half, char in chars {
     edit tile = @tile_at(Point { x: center.x + (half - 1) * half_cell, y: center.y })

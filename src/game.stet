@@ -6,7 +6,7 @@ import ./beetle { Beetle }
 import ./chalk { Chalk }
 import ./den { Den, Dens }
 import ./floor { Cell, Direction, Point, half_length, half_width }
-import ./territory { Territory }
+import ./territory { Territory, spares_more }
 
 pub const ticks_per_second = 25
 
@@ -78,6 +78,9 @@ pub type Game {
   claim if @shade is some(shade) {
     any ball in @balls { ball.territory == shade.territory }
   }
+
+  // The first ball's territory is clear of any den.
+  claim if @dens.current is some(current) { current.is_spared_by(first_ball.territory) }
 
   // Until a shove, a ball still reaches the middle of the den.
   claim if @dens.current is some(current) and not @has_herded {
@@ -170,12 +173,18 @@ pub fn Game.aim(self) -> Aim? {
     aim.direction == away_from(@beetle.cell.center(), @balls[aim.index].at)
   }
 
+  // No den is out of reach: a shove left or right in the top or bottom three rows clears it.
+  claim if result is some(aim) and @dens.current is not none and aim.direction is :left | :right {
+    if @balls[aim.index].at.y.abs() >= 13_000 { aim.spares_den }
+  }
+
   center = @beetle.cell.center()
   index = try @balls.find_min_by(ball => ball.at.distance_squared(center))
   if not @can_shove() or not is_in_reach(@balls[index], @beetle) { return none }
 
   direction = away_from(center, @balls[index].at)
   shoved = Ball(@balls[index].at, toward(direction))
+  proof spares_more(first_ball.territory, shoved.territory)
   Aim { index, direction, spares_den: @dens.current is not none and not @is_stray(shoved) }
 }
 

@@ -73,6 +73,7 @@ pub fn draw(game: Game) -> Canvas {
   // Every ball is drawn where it is, and only another ball can hide it.
   claim every ball in game.balls { shows_ball(result, ball.at) }
   claim shows_shelter_truly(result, game)
+  claim shows_aim_truly(result, game)
 
   var picture = Canvas(cell => felt_of(game, cell))
   if game.can_shove() { draw_reach(edit picture, game.beetle.cell.center()) }
@@ -88,6 +89,7 @@ pub fn draw(game: Game) -> Canvas {
     // Each ball leaves a sign where the earlier ones are, and none lands on a sheltered beetle.
     invariant every drawn in game.balls[..at] { shows_ball(picture, drawn.at) }
     invariant shows_shelter_truly(picture, game)
+    invariant shows_aim_truly(picture, game)
 
     shape = ball.territory.shape()
     picture.mark(ball.at, ball_char(shape), ball_color(shape), is_reversed: game.is_stray(ball))
@@ -107,6 +109,23 @@ spec fn shows_shelter_truly(picture: Canvas, game: Game) -> Bool {
   every point: Point {
     if game.beetle.cell.has(point) { (picture.char_at(point) == '@') == is_due }
   }
+}
+
+// Says that a cell ahead of the ball that a shove would turn there's an arrow, which is doubled
+// just if the shove would leave that ball clear of the den. Only a ball or a countdown can hide it.
+spec fn shows_aim_truly(picture: Canvas, game: Game) -> Bool {
+  aim = game.aim() else return true
+  match picture.char_at(arrow_place(game.balls[aim.index], aim)) {
+    some('⇑' | '⇓' | '⇐' | '⇒') => aim.spares_den
+    some('↑' | '↓' | '←' | '→') => not aim.spares_den
+    some('●' | '◆' | '✱' | '1'..='3') => true
+    else => false
+  }
+}
+
+spec fn arrow_place(ball: Ball, aim: Aim) -> Point {
+  at = ball.at
+  Point { x: at.x + 2000 * aim.direction.across, y: at.y + 2000 * aim.direction.downward }
 }
 
 fn felt_of(game: Game, cell: Cell) -> Felt {
@@ -192,6 +211,15 @@ fn draw_tail(edit picture: Canvas, ball: Ball) {
 }
 
 fn draw_beetle(edit picture: Canvas, game: Game) {
+  claim shows_shelter_truly(picture, game)
+  claim if shows_aim_truly(old picture, game) { shows_aim_truly(picture, game) }
+
+  // The arrow points away from the beetle, so it's never in the beetle's cell.
+  prove if game.aim() is some(aim) {
+    not game.beetle.cell.has(arrow_place(game.balls[aim.index], aim))
+      and arrow_place(game.balls[aim.index], aim).x.abs() < 37_000
+  }
+
   look = beetle_look(game)
   style = Style { color: :numbered(16), background: look.background, bold: true }
   picture.fill(game.beetle.cell, look.chars, style)

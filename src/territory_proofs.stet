@@ -108,3 +108,31 @@ proof fn reaches_cell(territory: Territory, cell: Cell, at_x: Int, at_y: Int) {
     }
   }
 }
+
+// Of two territories around the middle, the one with the larger ellipse spares all that the other
+// does.
+pub proof fn spares_more(inner: Territory, outer: Territory) {
+  claim every cell: Cell {
+    if 0 < inner.edge <= outer.edge and inner.spares(cell) { outer.spares(cell) }
+  } by {
+    ellipses_nest(
+      cell.center().x.abs() + half_cell,
+      cell.center().y.abs() + half_cell,
+      inner.edge,
+      outer.edge,
+    )
+  }
+}
+
+proof fn ellipses_nest(x: Int, y: Int, inner: Int, outer: Int) {
+  spec (inner_a2, outer_a2) = (inner + focus_squared, outer + focus_squared)
+  claim if 0 < inner <= outer and x * x * inner + y * y * inner_a2 < inner_a2 * inner {
+    x * x * outer + y * y * outer_a2 < outer_a2 * outer
+  }
+
+  // Both squared axes grow by the same amount, and the point was inside each of them.
+  if 0 < inner <= outer and x * x * inner + y * y * inner_a2 < inner_a2 * inner {
+    prove x * x <= inner_a2 and y * y <= inner
+    mul_monotonic(x * x + y * y, inner_a2 + inner, outer - inner)
+  }
+}

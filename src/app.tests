@@ -3,8 +3,9 @@ import ./ball { Ball, toward }
 import ./floor { Cell, Direction, Point }
 
 // A runner only chases chalk. A shelterer visits a refuge between pieces, if there is one. A herder
-// does that too, and shoves balls up and down the middle so that the ends stay clear.
-type Plan = runner | shelterer | herder
+// does that too, and shoves balls up and down the middle so that the ends stay clear. A denner
+// shelters, shoves any stray whose arrow is doubled, and runs to the den once there are none.
+type Plan = runner | shelterer | herder | denner
 
 // Like a person, a bot presses about six keys a second, and overlooks some of the balls.
 const ticks_per_key = 4
@@ -17,19 +18,27 @@ fn is_herded(ball: Ball) -> Bool {
 }
 
 fn goal(game: Game, plan: Plan) -> Cell {
+  if plan is :denner and game.dens.current is some(den) and game.strays().is_empty() {
+    return den.middle
+  }
+
   if plan is :runner or game.chalk.has_sheltered { return game.chalk.cell }
 
   here = game.beetle.cell
   refuge = floor.cells.filter(cell => game.ground(cell) is :safe)
   if refuge.min_by(cell => distance(here, cell)) is some(nearest) { return nearest }
-  if plan is :shelterer { return game.chalk.cell }
+  if plan is :shelterer | :denner { return game.chalk.cell }
   Cell { column: if here.column < 0 { -8 } else { 8 }, row: if here.row < 0 { -3 } else { 3 } }
 }
 
-fn should_shove(game: Game) -> Bool {
+fn should_shove(game: Game, plan: Plan) -> Bool {
   aim = game.aim() else return false
   target = game.balls[aim.index]
-  not is_herded(target) and is_herded(Ball(target.at, toward(aim.direction)))
+  match plan {
+    :runner | :shelterer => false
+    :herder => not is_herded(target) and is_herded(Ball(target.at, toward(aim.direction)))
+    :denner => game.is_stray(target) and aim.spares_den
+  }
 }
 
 // Takes the step that gets nearest to the goal without meeting a ball that the bot has noticed.
@@ -55,7 +64,7 @@ fn play_out(seed: u64, plan: Plan) -> Game {
   app.play()
   while app.phase is :playing {
     if app.game.now % ticks_per_key == 0 {
-      if plan is :herder and should_shove(app.game) {
+      if should_shove(app.game, plan) {
         app.game.shove()
       } else {
         step_toward(edit app.game, goal(app.game, plan), edit rng)
@@ -75,6 +84,14 @@ fn total_score(plan: Plan) -> Int {
 test "sheltering beats running, and herding beats both" {
   set_time_limit(120s)
   expect total_score(:runner) < total_score(:shelterer) < total_score(:herder)
+}
+
+test "a bot that follows the marks and the arrow wins dens, and one that never shoves wins none" {
+  set_time_limit(120s)
+  games = List.filled_by(30, seed => play_out(u64(seed), :denner))
+  expect games.sum(game => game.dens.won) >= 30
+  expect games.sum(game => game.score()) > total_score(:shelterer)
+  for seed in 0..30 { expect play_out(u64(seed), :shelterer).dens.won == 0 }
 }
 
 test "the same seed gives the same game, and another seed another" {

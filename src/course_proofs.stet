@@ -200,6 +200,8 @@ proof fn lands_at_a_slant(at: Point, velocity: Velocity, point: Point) {
   lands_near_its_line(at, velocity, point)
   root_grows(start.along(velocity), 57_000_000)
   ends_are_as_steep(start.inward(velocity), end.inward(velocity), square)
+
+  // This splits the line's momentum along the normal and the cushion where it starts.
   momentum_in_parts(at, velocity)
 
   // The line has the same momentum at its other end, where the part along the normal is reversed.
@@ -257,6 +259,7 @@ proof fn misses_the_middle(u: Int, v: Int, line: Int, inward: Int, along: Int) {
     if u.abs() <= 18 {
       territory.quotient_within(scaled, square, -focus_squared, -focus_squared + 900_000)
     } else {
+      // The line is all but level, so its k is near 0, which the requirement rules out too.
       territory.quotient_within(scaled, square, -500_000, 500_000)
     }
   }

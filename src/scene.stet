@@ -86,10 +86,12 @@ pub fn draw(game: Game) -> Canvas {
   draw_beetle(edit picture, game)
   if game.announced is some(next) { draw_countdown(edit picture, next, game.now) }
   for at, ball in game.balls {
-    // Each ball leaves a sign where the earlier ones are, and none lands on a sheltered beetle.
+    // Each ball leaves a sign where the earlier ones are, and may hide the arrow but not change it.
     invariant every drawn in game.balls[..at] { shows_ball(picture, drawn.at) }
-    invariant shows_shelter_truly(picture, game)
     invariant shows_aim_truly(picture, game)
+
+    // None lands on a sheltered beetle.
+    invariant shows_shelter_truly(picture, game)
 
     shape = ball.territory.shape()
     picture.mark(ball.at, ball_char(shape), ball_color(shape), is_reversed: game.is_stray(ball))

@@ -47,8 +47,14 @@ A den is a patch of 3 by 3 white boxes, which appears once a ball spoils part of
 
 **Shoves and chalk**
 - A shove that's ready turns the nearest ball within three and a half cells, if there is one, and leaves the others alone. The ball goes along the axis that leads away from the beetle fastest. The next shove has to wait 12 ticks.
-- The chalk and the score change just when the beetle is on the chalk. Then the next piece is on the floor, at least 7 cells from the last and not safe.
+- The chalk and its points change just when the beetle is on the chalk. Then the next piece is on the floor, at least 7 cells from the last and not safe.
 - A piece scores 1, and 1 more for each ball in play if the beetle has touched a safe cell since the last piece. A touch is being on one after any tick, or after a shove that turns a ball.
+
+**Dens**
+- A game starts with no den. At the end of any tick with none, one appears if there's a place for it. Its nine cells were all safe as the game started, a ball in play reaches its middle, and that's at least 7 cells from the last den's. It stays there until it's won.
+- A tick wins it just when it ends with the beetle in the den and all nine cells safe. That scores 3 for each ball in play and gives back one life, up to three. No other tick gives a life.
+- No den is won without a shove that turned a ball since the den appeared.
+- A ball is a stray just while its territory reaches a cell of the den. A shove left or right in the top or bottom three rows always leaves its ball clear of the den.
 
 **Pausing**
 - Pausing stops a game that's being played, and changes nothing else. A tick then does nothing. That Ctrl-Z pauses, and that only a key resumes, is only tested.
@@ -57,6 +63,7 @@ A den is a patch of 3 by 3 white boxes, which appears once a ball spoils part of
 - A cell is given the safe color and the dot just when it's safe, `×` just when it's closing, and shading just when the new territory of a ball that was just shoved reaches it.
 - Every ball has a ball's sign in the picture, on one of the two characters for its cell, and only another ball's sign can replace it.
 - The beetle's cell has `@@` just when it's safe, but for the flash of a hit.
+- Whenever a shove would turn a ball, there's an arrow a cell ahead of it, unless a ball or a countdown is drawn there. It's doubled just when there's a den and that ball wouldn't be a stray after the shove.
 
 The proofs stop at the picture. Laying out its floor, copying it to the terminal and how its colors look there are only tested.
 
@@ -65,11 +72,13 @@ The proofs stop at the picture. Laying out its floor, copying it to the terminal
 - That the screen shows the picture, with no ball where there is none, and the right sign and color for each.
 - The beetle's colors, its other two looks, and when it flashes.
 - That the kinds of floor and of ball look different, as does the sheltered beetle from its other looks and the chalk, and that balls and marks show against what's behind them, in 16 colors or 256.
-- The countdown, the dotted path, the ring, the arrow, the tails, the cushion, the status line and the advice.
+- The countdown, the dotted path, the ring, which way the arrow points, the tails, the cushion, the status line and the advice.
+- The den's boxes, the strays' marks and their count, and that the score and the best score add the dens' points to the chalk's.
+- That the search for a den's place covers the whole floor, that each place is as likely, and that dens don't change the balls or the chalk that a seed brings.
 - That a tick lasts a 25th of a second, and what each key does, capitals too. Ctrl-Z and `fg` are tried under a real shell.
 - That a ball never sticks to the cushion, that the wait between balls grows, and how long the shading lasts.
 - Walking. A step is proved to be at most one cell, but not how the game calls on that.
-- That herding pays: a bot that herds outscores one that only shelters, which outscores one that only runs.
+- That herding pays: a bot that herds outscores one that only shelters, which outscores one that only runs. One that follows the marks and the arrow wins dens.
 
 ## What's checked at run time
 A new ball's place and angle come from sines and cosines, which the prover can't follow. So each one is checked to be on the table and at the right speed, and a failure would be a panic. It starts a tenth of a cell inside the cushion, where rounding moves it by under a 2,000th, and tests try many places and angles.

@@ -1,7 +1,7 @@
 # Notes
 
 ## Open questions
-None.
+- Should a dash go on past a ball that hits me? The ticket names only the cushion and the chalk as stops, and says that a ball in my way costs a life. Going on would take that life with the ball behind me, and maybe on a safe cell, which rule 3 forbids. So the dash ends in the cell where I'm hit.
 
 ## Rules that must always hold
 1. A cell that's shown as safe lies wholly outside every ball's territory.
@@ -15,6 +15,9 @@ None.
 9. A piece of chalk scores 1, and 1 more for each ball in play if I've touched a safe cell since the last piece.
 10. A den is won only with the beetle in it and all nine cells safe, and never without a shove since it appeared.
 11. After a shove on a doubled arrow, that ball isn't a stray. After one on a plain arrow, while there's a den, it is.
+12. A dash never takes me more than three cells, or off the floor.
+13. Two dashes in a game are never fewer than 25 ticks apart.
+14. A game in which I never dash plays just as it did before there were dashes.
 
 ## Other rules
 - Floor that an announced ball will take is closing, and not safe.
@@ -25,6 +28,12 @@ None.
 - A ball ends its tick where it meets the cushion.
 - A shove reaches three and a half cells, and takes the nearest ball, or the older of two that are as near. A ball that's exactly diagonal goes left or right. After any shove, even a miss, the next has to wait 12 ticks.
 - The beetle walks at most one cell every 2 ticks, and can't be hit for 2 seconds after a hit.
+- A dash's way is fixed when `f` is pressed. A walking key between that and the tick loses its step, but sets the way of the next dash. A second `f` in that time is too soon.
+- A walking key that's pressed while no game is being played doesn't set a dash's way.
+- A dash that's waiting when the game is paused happens on the first tick after the pause.
+- An `f` is ignored if its dash would come under 25 ticks after the last, before the game's first walking key, with the cushion right ahead, or while no game is being played. It isn't remembered, starts no wait and drops no step.
+- A dash drops the steps that are waiting on its tick, and the next step can come 2 ticks after it. One that's cut short starts both waits in full.
+- A ball is in a dash's way if it's in a cell that the dash enters, just before or after it rolls on that tick, or as it enters the table. A dazed beetle dashes on through it.
 - The first ball is the same in every game, and circles the beetle. The rest set off from a random place by the cushion. The wait from one's entry to the next announcement grows from 3 seconds to 11.
 - Whenever a shove would turn a ball, an arrow is drawn a cell from it, on the cushion if need be. Only a ball or a countdown can hide it.
 - A tail trails along a ball's present course. So just after a shove or an entry, it isn't where the ball has been.
@@ -36,11 +45,11 @@ None.
 - After Ctrl-Z, a game that was being played comes back paused. Any other screen comes back as it was.
 - A new piece of chalk is at least 7 cells from the last, on a cell that isn't safe at that moment.
 - Chalk stays where it is when its cell becomes safe, and earns the bonus there.
-- Any moment on a safe cell is a touch, even just after a hit, or between a shove and the next tick. If the chalk's own cell is safe, it counts for that piece and the next. A ball that's only announced adds nothing to the bonus.
+- Any moment on a safe cell is a touch, even just after a hit, in the middle of a dash, or between a shove and the next tick. If the chalk's own cell is safe, it counts for that piece and the next. A ball that's only announced adds nothing to the bonus.
 - There's one den at most, of 3 by 3 cells. It stays until it's won, gives no shelter, and may lie under the beetle or the chalk.
 - At the end of any tick with no den, even the one that won the last, a den appears if there's a place, drawn by the seed from all of them. A place has all nine cells among the 263 that are safe as a game starts, a middle that a ball in play reaches, and that middle at least 7 cells from the middle of this game's last den.
 - Dens have random numbers of their own, so they don't change the balls or the chalk that a seed brings.
-- A den is won only as a tick ends, even by a dazed beetle. A ball that enters on that tick counts toward the points, and one that's announced on it can close the den first.
+- A den is won only as a tick ends, even by a dazed beetle, so a dash has to end in it. A ball that enters on that tick counts toward the points, and one that's announced on it can close the den first.
 - A ball that's only announced is never a stray. The status line counts the strays just while there's a den.
 - The strays' marks, their count and the doubled arrow change in the same frame as the floor does. The arrow is doubled whether or not its ball is a stray now.
 - Neither the den nor a stray's mark hides a ball, the beetle, the chalk, an arrow or a countdown. Both are drawn over the ring, the tails and the dotted path, and a bracket is drawn over a box. A stray whose brackets are both hidden is still reversed.

@@ -120,3 +120,38 @@ test "time stands still at the title and in a pause" {
   app.tick()
   expect app.game.now == 0
 }
+
+// Plays a game of random walking keys and shoves, and boils every tick of it down to one number.
+fn digest_of_game(seed: u64) -> Int {
+  var app = App(seed), rng = random.new(seed), digest = 0
+  app.play()
+  while app.phase is :playing {
+    while rng.chance(0.3) { app.game.walk(Direction.all[rng.below(4)]) }
+    if rng.chance(0.2) {
+      step_toward(edit app.game, goal(app.game, :denner), edit rng)
+    }
+
+    if rng.chance(0.01) or should_shove(app.game, :denner) { app.game.shove() }
+    app.tick()
+
+    game = app.game
+    var cells = [game.beetle.cell, game.chalk.cell].map(cell => cell.center())
+    if game.dens.current is some(den) { cells.push(den.middle.center()) }
+    points = cells + game.balls.map(ball => ball.at)
+    for point in points {
+      digest = (31 * (31 * digest + point.x) + point.y) % 1_000_000_007
+    }
+
+    digest = (31 * digest + 4 * game.score() + game.lives) % 1_000_000_007
+  }
+
+  digest
+}
+
+// The numbers were recorded from the program as it was before there were dashes.
+test "a game with no dash plays just as it did before there were dashes" {
+  expect List.filled_by(12, seed => digest_of_game(u64(seed))) == [
+    84359778, 675952477, -273896047, 67797790, 978308357, -302317273, 625046203, 910294614,
+    210648006, 377813014, 547115593, -278021751,
+  ]
+}

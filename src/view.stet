@@ -14,9 +14,6 @@ const tick_time = 1s / ticks_per_second
 // The table has a line above it and two below.
 const needed_rows = canvas.rows + 3
 
-// With fewer safe cells than this, the player is told how to make more.
-const roomy_refuge = 16
-
 table walking_keys(direction: Direction) -> [Key; 3] {
   :up    => [:up, :char('w'), :char('k')]
   :down  => [:down, :char('s'), :char('j')]
@@ -148,7 +145,6 @@ fn advice(game: Game) -> Run {
   }
 
   if game.dens.current is not none { return Run { text: den_advice(game) } }
-  if refuge_size(game) < roomy_refuge { return Run { text: herding_advice(game) } }
   if game.chalk.has_sheltered {
     return Run { text: "Watch for a gap, and run for the chalk []." }
   }
@@ -168,17 +164,6 @@ fn den_advice(game: Game) -> Str {
 }
 
 fn refuge_size(game: Game) -> Int { floor.cells.count(cell => game.ground(cell) is :safe) }
-
-// Suggests the refuge that most of the balls already leave.
-fn herding_advice(game: Game) -> Str {
-  circling = game.balls.count(ball => ball.territory.shape() is :around_middle)
-  crossing = game.balls.count(ball => ball.territory.shape() is :between_ends)
-  if circling >= crossing {
-    "To clear the middle, shove balls ← or → near the top or bottom."
-  } else {
-    "To clear the ends, shove balls ↑ or ↓ near the middle."
-  }
-}
 
 table key_help(phase: Phase) -> Str {
   :title or :playing => "arrows walk   space shove   p pause   q quit"

@@ -302,7 +302,7 @@ test "the advice follows the game: shelter, then run, and herd once the refuge i
   player.wait(75)
   expect player.screen().contains("Watch for a gap")
 
-  var kinds_seen = Set<Bool>()
+  var small_refuges = 0
   for seed in 1..=20 {
     var game = Game(u64(seed))
     while not game.is_over() {
@@ -311,14 +311,14 @@ test "the advice follows the game: shelter, then run, and herd once the refuge i
 
       // A refuge that small always brings a den. There's none only from a shove to the next tick.
       expect advice(game).text.starts_with("To clear the den")
-      lead = game.balls.sum(ball => ball.territory.edge.sign())
+      has_sheltered = game.chalk.has_sheltered
       expect advice(without_den(game)).text
-        .starts_with(if lead >= 0 { "To clear the middle" } else { "To clear the ends" })
-      kinds_seen.add(lead >= 0)
+        .starts_with(if has_sheltered { "Watch for a gap" } else { "Touch the dotted refuge" })
+      small_refuges += 1
     }
   }
 
-  expect kinds_seen.size == 2
+  expect small_refuges > 0
 }
 
 test "the title gives the rules, and waits for Enter" {

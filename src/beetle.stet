@@ -1,8 +1,14 @@
-// Where the beetle is, and how it walks.
+// Where the beetle is, and how it walks and dashes.
 import ./floor { Cell, Direction }
 
 // This limits the beetle's speed, however fast the keyboard repeats a key.
 pub const ticks_per_step = 2
+
+// The furthest that a dash goes.
+pub const dash_cells = 3
+
+// The least time from one dash to the next.
+const ticks_per_dash = 25
 
 pub type Beetle {
   pub readonly cell: Cell = Cell { column: 0, row: 0 },
@@ -10,6 +16,11 @@ pub type Beetle {
   // beetle stops soon after a held key is let go.
   planned: List<Direction> = [],
   next_step_at: Int = 0,
+  // The way of the last step that was asked for, whether or not it was taken.
+  pub readonly heading: Direction? = none,
+  // The way of the dash that the next tick will bring.
+  pub readonly planned_dash: Direction? = none,
+  pub readonly next_dash_at: Int = 0,
 }
   claim @cell.is_floor()
 
@@ -19,6 +30,7 @@ pub fn Beetle.plan(edit self, direction: Direction) {
   claim @cell == old @cell and @next_step_at == old @next_step_at
 
   @planned.push_unique(direction)
+  @heading = direction
 }
 
 // Takes the first planned step, if it's time to. A step into the cushion is dropped.
@@ -34,4 +46,23 @@ pub fn Beetle.walk(edit self, now: Int) {
   if now < @next_step_at or @planned.is_empty() { return }
   @cell = @cell.neighbor(@planned.remove(0)) else return
   @next_step_at = now + ticks_per_step
+}
+
+// Plans a dash for the tick after `now`, unless that's too soon or there's nowhere to go.
+pub fn Beetle.plan_dash(edit self, now: Int) {
+  if @planned_dash is not none or now + 1 < @next_dash_at { return }
+  if @heading is some(direction) and @cell.neighbor(direction) is not none {
+    @planned_dash = direction
+  }
+}
+
+// Takes the planned dash, as far as `end`, in place of any planned steps.
+pub fn Beetle.dash(edit self, end: Cell, now: Int) {
+  proved require end.is_floor()
+
+  @cell = end
+  @planned.clear()
+  @planned_dash = none
+  @next_step_at = now + ticks_per_step
+  @next_dash_at = now + ticks_per_dash
 }

@@ -2,7 +2,7 @@
 import math { pi, tau }
 import random
 import ./ball { Ball, at_angle, nearest, toward }
-import ./beetle { Beetle }
+import ./beetle { Beetle, dash_cells }
 import ./chalk { Chalk }
 import ./den { Den, Dens }
 import ./floor { Cell, Direction, Point, half_length, half_width }
@@ -149,6 +149,12 @@ pub fn Game.walk(edit self, direction: Direction) {
   claim identical(self, Game { ..old self, beetle: @beetle })
 
   @beetle.plan(direction)
+}
+
+pub fn Game.dash(edit self) {
+  claim identical(self, Game { ..old self, beetle: @beetle })
+
+  @beetle.plan_dash(@now)
 }
 
 pub fn Game.can_shove(self) -> Bool { @now >= @next_shove_at }
@@ -341,7 +347,7 @@ pub fn Game.tick(edit self) {
   @now += 1
 
   // This looks both before and after the balls roll, or the beetle could swap cells with one.
-  @beetle.walk(@now)
+  @move_beetle()
   has_walked_into_ball = touches(@balls, @beetle)
   @balls = @balls.map(ball => ball.rolled())
 
@@ -362,6 +368,18 @@ pub fn Game.tick(edit self) {
 
   @look_for_chalk()
   @look_for_den()
+}
+
+// Takes the dash that's planned, or else any step that's due.
+fn Game.move_beetle(edit self) {
+  direction = @beetle.planned_dash else {
+    @beetle.walk(@now)
+    return
+  }
+
+  var end = @beetle.cell
+  for _ in 0..dash_cells { end = end.neighbor(direction) else break }
+  @beetle.dash(end, @now)
 }
 
 fn Game.look_for_den(edit self) {

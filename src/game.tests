@@ -572,3 +572,21 @@ pub fn game_about_to_end(chalk_score: Int, pieces: Int, ball_counts: [Size]) -> 
 
   Game { ..game, balls: [ball_at(-700, 0, :right)], lives: 1 }
 }
+
+// A game with just these balls and none to come, whose beetle is at this column and row.
+pub fn game_at(at: (Int, Int), balls: List<Ball>) -> Game {
+  Game { ..game_with(balls), beetle: beetle.beetle_at(Cell { column: at.0, row: at.1 }) }
+}
+
+// The den is at (10, 0) and is clear of three balls. The beetle is at (6, 0), with a score of 10.
+pub fn game_a_dash_from_den() -> Game {
+  Game {
+    ..game_with_den((10, 0), (6, 0), List.filled(3, first_ball)),
+    chalk: chalk.chalk_at(Cell { column: 4, row: 8 }, 10, 3),
+  }
+}
+
+// A step left or a dash right would end this game.
+pub fn game_on_last_life() -> Game {
+  Game { ..game_with([ball_at(-2000, 0, :down), ball_at(6000, 0, :down)]), lives: 1 }
+}

@@ -58,6 +58,7 @@ fn handle_events(edit app: App) {
         }
       }
 
+      if is_pressed(:char('f')) { app.game.dash() }
       if is_pressed(:char(' ')) { app.game.shove() }
       if is_pressed(:char('p')) { app.pause() }
       if ui.every("tick", tick_time) { app.tick() }
@@ -166,7 +167,7 @@ fn den_advice(game: Game) -> Str {
 fn refuge_size(game: Game) -> Int { floor.cells.count(cell => game.ground(cell) is :safe) }
 
 table key_help(phase: Phase) -> Str {
-  :title or :playing => "arrows walk   space shove   p pause   q quit"
+  :title or :playing => "arrows walk   f dash   space shove   p pause   q quit"
   :paused            => "p resume   q quit"
   :over              => "enter play again   q quit"
 }

@@ -568,3 +568,135 @@ test "the final score fits 74 columns with four digits in each of its numbers" {
   expect player.message()
     == "Squashed! Score 9999: 1,000 pieces of chalk and 1,000 dens. Best 9999."
 }
+
+// Returns the beetle's column and row after each of the next few ticks.
+fn Player.places(edit self, ticks: Size) -> List<(Int, Int)> {
+  List.filled_by(ticks, _ => {
+    @wait(1)
+    (Int(@app.game.beetle.cell.column), Int(@app.game.beetle.cell.row))
+  })
+}
+
+test "f dashes three cells on the tick after a step, and the next step comes 2 ticks later" {
+  var player = Player(1)
+  player.press("d")
+  expect player.places(1) == [(1, 0)]
+  player.press("f")
+  expect player.places(1) == [(4, 0)]
+  expect cells_showing(player.screen(), '@') == [Cell { column: 4, row: 0 }]
+  player.press("s")
+  expect player.places(2) == [(4, 0), (4, 1)]
+}
+
+test "a dash needs a walking key in this game, and drops that key's step" {
+  var player = Player(1)
+  last_keys = each("a", "df")
+  for _ in 0..2 {
+    player.press("f")
+    expect player.places(1) == [(0, 0)]
+    player.press("\x1b[AF")
+    expect player.places(30) == List.filled(30, (0, -3))
+
+    // The game ends on a step or on a dash, and more keys come too late.
+    player.app.game = game.game_on_last_life()
+    player.press(last_keys)
+    player.wait(1)
+    expect player.app.phase == :over
+    player.press("df\r")
+  }
+}
+
+test "a dash goes the way of the last walking key before the f" {
+  var player = Player(1)
+  (keys, place) =
+    each(("wasdf", (3, 0)), ("dadf", (3, 0)), ("dhf", (-3, 0)), ("jfd", (0, 3)), ("kfdf", (0, -3)))
+  player.press(keys)
+  expect player.places(10) == List.filled(10, place)
+}
+
+test "a key whose step was dropped still sets the way of the next dash" {
+  var player = Player(1)
+  player.press("sfd")
+  player.wait(25)
+  player.press("f")
+  expect player.places(1) == [(3, 3)]
+}
+
+// The beetle has just dashed right from (-6, 0), on tick 20.
+fn player_just_dashed() -> Player {
+  var player = Player(1)
+  player.walk("aaaaaa")
+  expect player.places(7).last() == (-6, 0)
+  player.press("df")
+  expect player.places(1) == [(-3, 0)] and player.app.game.now == 20
+  player
+}
+
+test "an f that would dash 24 ticks after the last is ignored, and isn't remembered" {
+  var player = player_just_dashed()
+  player.wait(23)
+  player.press("f")
+  expect player.places(30) == List.filled(30, (-3, 0))
+}
+
+test "an f dashes 25 ticks after the last, whether or not one came too soon" {
+  var player = player_just_dashed()
+  player.wait(23)
+  player.press(each("", "f"))
+  player.wait(1)
+  player.press("f")
+  expect player.places(1) == [(0, 0)] and player.app.game.now == 45
+}
+
+test "an f that's too soon drops no step" {
+  var player = player_just_dashed()
+  player.press("sdf")
+  expect player.places(4) == [(-3, 0), (-3, 1), (-3, 1), (-2, 1)]
+}
+
+test "the cushion cuts a dash short, and an f with it right ahead starts no wait" {
+  var player = player_in(game.game_at((14, 0), [game.ball_at(0, 0, :up)]))
+  player.press("df")
+  expect player.places(31) == List.filled(31, (16, 0))
+  player.press("f")
+  expect player.places(1) == [(16, 0)]
+  player.press("\x1b[Df")
+  expect player.places(1) == [(13, 0)]
+}
+
+test "a walking key sets the way even if the cushion blocks its step" {
+  var player = player_in(game.game_at((16, 0), [game.ball_at(0, 0, :up)]))
+  player.walk("sd")
+  player.press("f")
+  expect player.places(2) == [(16, 1), (16, 1)]
+}
+
+test "an f with the cushion right ahead drops no step" {
+  var player = player_in(game.game_at((16, 0), [game.ball_at(0, 0, :up)]))
+  player.press("adf")
+  expect player.places(3) == [(15, 0), (15, 0), (16, 0)]
+}
+
+test "a dash that ends in a clear den wins it" {
+  var player = player_in(game.game_a_dash_from_den())
+  player.press("df")
+  expect player.places(1) == [(9, 0)] and player.status().starts_with("Score 19 ")
+}
+
+test "an f in a pause is ignored, and a dash that's waiting outlasts one" {
+  var player = Player(1)
+  player.walk("da")
+  player.press("pfwp")
+  expect player.places(5) == List.filled(5, (0, 0))
+  player.press("fp")
+  expect player.places(100) == List.filled(100, (0, 0))
+  player.press("p")
+  expect player.places(1) == [(-3, 0)]
+}
+
+test "the line of keys has the dash" {
+  var player = player_at(each(Phase.title, :playing))
+  player.session.resize((74, 24))
+  expect player.screen().lines()[23].trim()
+    == "arrows walk   f dash   space shove   p pause   q quit"
+}

@@ -346,10 +346,8 @@ pub fn Game.tick(edit self) {
 
   @now += 1
 
-  // This looks both before and after the balls roll, or the beetle could swap cells with one.
-  @move_beetle()
-  has_walked_into_ball = touches(@balls, @beetle)
-  @balls = @balls.map(ball => ball.rolled())
+  unrolled = @balls
+  @balls = unrolled.map(ball => ball.rolled())
 
   if @announced is some(next) {
     if next.enters_at == @now {
@@ -361,7 +359,8 @@ pub fn Game.tick(edit self) {
     @announced = Announcement { ball: new_ball(edit @rng), enters_at: @now + warning_ticks }
   }
 
-  if (has_walked_into_ball or touches(@balls, @beetle)) and @now >= @dazed_until {
+  @move_beetle(unrolled)
+  if @is_hit_on(@beetle.cell, unrolled) {
     @lives -= 1
     @dazed_until = @now + daze_ticks
   }
@@ -371,15 +370,27 @@ pub fn Game.tick(edit self) {
 }
 
 // Takes the dash that's planned, or else any step that's due.
-fn Game.move_beetle(edit self) {
+fn Game.move_beetle(edit self, unrolled: [Ball]) {
   direction = @beetle.planned_dash else {
     @beetle.walk(@now)
     return
   }
 
   var end = @beetle.cell
-  for _ in 0..dash_cells { end = end.neighbor(direction) else break }
+  for _ in 0..dash_cells {
+    end = end.neighbor(direction) else break
+
+    // A hit ends the dash, so that a life is only ever lost in the cell where the ball is.
+    if end == @chalk.cell or @is_hit_on(end, unrolled) { break }
+  }
+
   @beetle.dash(end, @now)
+}
+
+// Returns whether being on this cell costs a life on this tick. It looks at the balls both before
+// and after they rolled, or the beetle could swap cells with one.
+fn Game.is_hit_on(self, cell: Cell, unrolled: [Ball]) -> Bool {
+  not @is_dazed() and (touches(unrolled, cell) or touches(@balls, cell))
 }
 
 fn Game.look_for_den(edit self) {
@@ -491,7 +502,7 @@ spec fn is_on_beetle(balls: [Ball], beetle: Beetle) -> Bool {
   }
 }
 
-fn touches(balls: [Ball], beetle: Beetle) -> Bool { balls.any(ball => beetle.cell.has(ball.at)) }
+fn touches(balls: [Ball], cell: Cell) -> Bool { balls.any(ball => cell.has(ball.at)) }
 
 // The time from one ball's entry to the next announcement. The first few come quickly, since they
 // are easy to dodge, and the rest leave time to herd each one.

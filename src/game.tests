@@ -590,3 +590,62 @@ pub fn game_a_dash_from_den() -> Game {
 pub fn game_on_last_life() -> Game {
   Game { ..game_with([ball_at(-2000, 0, :down), ball_at(6000, 0, :down)]), lives: 1 }
 }
+
+// Dashes, and returns the beetle's column and row after that tick.
+fn Game.dash_toward(edit self, direction: Direction) -> (Int, Int) {
+  @walk(direction)
+  @dash()
+  @tick()
+  (@beetle.cell.column, @beetle.cell.row)
+}
+
+test "a dash stops on the chalk, and gathers it" {
+  var game = Game { ..Game(1), beetle: beetle.beetle_at(Cell { column: each(1, 2, 3), row: 8 }) }
+
+  expect game.dash_toward(:right) == (4, 8)
+  expect game.score() == 1 and cells_apart(game.chalk.cell, game.beetle.cell) >= 7.0
+}
+
+test "a ball in a dash's last cell costs a life, and one beside its way doesn't" {
+  (x, y, lives) = each((6000, 0, 2), (4000, 2000, 3))
+  var game = game_with([ball_at(x, y, :down)])
+  expect game.dash_toward(:right) == (3, 0) and game.lives == lives
+}
+
+test "a ball that's in a dash's way before or after it rolls costs a life, and ends it there" {
+  (column, y) = (each(1, 2, 3), each(-1700, 0, 999))
+  var game = game_with([ball_at(2000 * column, y, :down)])
+  expect game.dash_toward(:right) == (column, 0) and game.lives == 2
+}
+
+test "a ball that's just clear of a dash's way, or in the cell that it leaves, is a miss" {
+  (x, y) = each((4000, -1701), (4000, 1000), (8000, 0), (0, -1400))
+  var game = game_with([ball_at(x, y, :down)])
+  expect game.dash_toward(:right) == (3, 0) and game.lives == 3
+}
+
+test "a ball is in a dash's way from the tick that it enters" {
+  (enters_at, column, lives) = each((1, 2, 2), (2, 3, 3))
+  var game = Game { ..Game(1), announced: Announcement { ball: ball_at(4000, 0, :up), enters_at } }
+  expect game.dash_toward(:right) == (column, 0) and game.lives == lives
+}
+
+test "a dash through a ball toward the refuge loses its life short of the safe cell" {
+  var game = game_at((0, 6), [ball_at(0, 9000, :right)])
+  expect game.ground(Cell { column: 0, row: 3 }) == :safe
+  expect game.dash_toward(:up) == (0, 5) and game.lives == 2 and not game.is_sheltered()
+}
+
+test "a dazed beetle dashes through a ball unhurt, up to the tick that the daze ends" {
+  (dazed_until, column, lives) = each((2, 3, 3), (1, 1, 2))
+  var game = Game { ..game_with([ball_at(2000, 0, :down)]), dazed_until }
+  expect game.dash_toward(:right) == (column, 0) and game.lives == lives
+}
+
+test "a dash that a ball cuts short still starts the whole wait" {
+  var game = game_with([ball_at(2000, 0, :down)])
+  expect game.dash_toward(:right) == (1, 0)
+  game.wait(23)
+  expect game.dash_toward(:right) == (2, 0)
+  expect game.dash_toward(:right) == (5, 0) and game.is_dazed()
+}

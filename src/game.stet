@@ -379,6 +379,7 @@ fn Game.move_beetle(edit self, unrolled: [Ball]) {
   var end = @beetle.cell
   for _ in 0..dash_cells {
     end = end.neighbor(direction) else break
+    if @ground(end) is :safe { @chalk.note_shelter() }
 
     // A hit ends the dash, so that a life is only ever lost in the cell where the ball is.
     if end == @chalk.cell or @is_hit_on(end, unrolled) { break }

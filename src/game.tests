@@ -649,3 +649,41 @@ test "a dash that a ball cuts short still starts the whole wait" {
   expect game.dash_toward(:right) == (2, 0)
   expect game.dash_toward(:right) == (5, 0) and game.is_dazed()
 }
+
+// The refuge is just the middle row, and the beetle is above it.
+fn game_above_thin_refuge() -> Game {
+  game = game_at((0, -1), [ball_at(20_000, -2500, :right)])
+  expect game.refuge().all(cell => cell.row == 0)
+  game
+}
+
+test "a dash across a safe cell is a touch, and one that passes beside it isn't" {
+  (direction, worth) = each((Direction.down, 2), (Direction.right, 1))
+  var game = game_above_thin_refuge()
+  _ = game.dash_toward(direction)
+  expect not game.is_sheltered() and game.chalk.worth(1) == worth
+}
+
+test "that touch counts for the piece that the dash stops on, and not for the next" {
+  var game = game_above_thin_refuge()
+  game.chalk = chalk.chalk_at(Cell { column: 0, row: 1 }, 0, 0)
+  expect game.dash_toward(:down) == (0, 1)
+  expect game.score() == 2 and game.chalk.worth(1) == 1
+}
+
+test "a safe cell beyond the end of a dash isn't touched" {
+  var game = Game {
+    ..game_above_thin_refuge(),
+    beetle: beetle.beetle_at(Cell { column: 0, row: -3 }),
+    chalk: chalk.chalk_at(Cell { column: 0, row: -1 }, 0, 0),
+  }
+
+  expect game.dash_toward(:down) == (0, -1)
+  expect game.score() == 1 and game.chalk.worth(1) == 1
+}
+
+test "a dash out of a den that a shove has just cleared doesn't win it" {
+  var game = game_dazed_in_den()
+  game.shove()
+  expect game.dash_toward(:down) == (0, 2) and game.dens.won == 0
+}

@@ -155,3 +155,76 @@ test "a game with no dash plays just as it did before there were dashes" {
     210648006, 377813014, 547115593, -278021751,
   ]
 }
+
+// Where the beetle goes, written from the ticket's words. It reads the rest from the real game.
+type Model {
+  cell: Cell = Cell { column: 0, row: 0 },
+  steps: List<Direction> = [],
+  last_key: Direction? = none,
+  dash: Direction? = none,
+  moved_on: Int = -100,
+  dashed_on: Int = -100,
+  hit_on: Int = -100,
+}
+
+fn Model.ahead(self, way: Direction) -> Cell {
+  Cell { column: @cell.column + way.across, row: @cell.row + way.downward }
+}
+
+fn Model.press(edit self, way: Direction) {
+  @last_key = way
+  if not @steps.has(way) { @steps.push(way) }
+}
+
+fn Model.press_f(edit self, next_tick: Int) {
+  way = @last_key else return
+  if @dash is none and next_tick - @dashed_on >= 25 and @ahead(way).is_floor() { @dash = way }
+}
+
+fn Model.is_hit(self, tick: Int, balls: [Ball]) -> Bool {
+  tick - @hit_on >= 50 and balls.any(ball => @cell.has(ball.at))
+}
+
+// `balls` has each ball as it was before this tick, and as it is after.
+fn Model.tick(edit self, tick: Int, chalk: Cell, balls: [Ball]) {
+  if @dash.take() is some(way) {
+    (@steps, @moved_on, @dashed_on) = ([], tick, tick)
+    for _ in 0..3 {
+      if @ahead(way).is_floor() { @cell = @ahead(way) }
+      if @cell == chalk or @is_hit(tick, balls) { break }
+    }
+  } else if tick - @moved_on >= 2 and not @steps.is_empty() {
+    next = @ahead(@steps.remove(0))
+    if next.is_floor() { (@cell, @moved_on) = (next, tick) }
+  }
+
+  if @is_hit(tick, balls) { @hit_on = tick }
+}
+
+test "in whole games of random keys, the beetle moves and is hit as a plain model says" {
+  var hits_in_dashes = 0
+  for seed in 0..100 {
+    var game = Game(u64(seed)), model = Model {}, rng = random.new(seed)
+    while not game.is_over() {
+      while rng.chance(0.4) {
+        if Direction.all.get(rng.below(6)) is some(way) {
+          game.walk(way)
+          model.press(way)
+        } else {
+          game.dash()
+          model.press_f(game.now + 1)
+        }
+      }
+
+      before = copy game
+      game.tick()
+      model.tick(game.now, before.chalk.cell, before.balls + game.balls)
+      expect game.beetle.cell == model.cell
+      expect (game.lives < before.lives) == (model.hit_on == game.now)
+      if before.ground(game.beetle.cell) is :safe { expect game.lives >= before.lives }
+      if model.hit_on == game.now and model.dashed_on == game.now { hits_in_dashes += 1 }
+    }
+  }
+
+  expect hits_in_dashes >= 10
+}

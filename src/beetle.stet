@@ -27,7 +27,7 @@ pub type Beetle {
 pub fn Beetle.new() -> Beetle { Beetle {} }
 
 pub fn Beetle.plan(edit self, direction: Direction) {
-  claim @cell == old @cell and @next_step_at == old @next_step_at
+  claim identical(self, Beetle { ..old self, planned: @planned, heading: direction })
 
   @planned.push_unique(direction)
   @heading = direction
@@ -35,6 +35,13 @@ pub fn Beetle.plan(edit self, direction: Direction) {
 
 // Takes the first planned step, if it's time to. A step into the cushion is dropped.
 pub fn Beetle.walk(edit self, now: Int) {
+  claim identical(self, Beetle {
+    ..old self,
+    cell: @cell,
+    planned: @planned,
+    next_step_at: @next_step_at,
+  })
+
   // It goes at most one cell, and then rests for 2 ticks.
   claim (@cell.column - old @cell.column).abs() + (@cell.row - old @cell.row).abs() <= 1
   claim if @cell == old @cell {
@@ -50,6 +57,9 @@ pub fn Beetle.walk(edit self, now: Int) {
 
 // Plans a dash for the tick after `now`, unless that's too soon or there's nowhere to go.
 pub fn Beetle.plan_dash(edit self, now: Int) {
+  // Asking neither drops a step nor starts a wait.
+  claim identical(self, Beetle { ..old self, planned_dash: @planned_dash })
+
   if @planned_dash is not none or now + 1 < @next_dash_at { return }
   if @heading is some(direction) and @cell.neighbor(direction) is not none {
     @planned_dash = direction

@@ -79,6 +79,11 @@ pub type Game {
     any ball in @balls { ball.territory == shade.territory }
   }
 
+  // A dash is only planned if the next tick isn't too soon for it, and there's floor ahead.
+  claim if @beetle.planned_dash is some(direction) {
+    @now + 1 >= @beetle.next_dash_at and @beetle.cell.neighbor(direction) is not none
+  }
+
   // The first ball's territory is clear of any den.
   claim if @dens.current is some(current) { current.is_spared_by(first_ball.territory) }
 
@@ -91,6 +96,8 @@ pub fn Game.new(seed: u64) -> Game {
   claim result.balls.is_empty()
   claim result.announced is some(first) and first.enters_at == result.now + 75
   claim result.dens.current is none and result.dens.last_won is none and result.score() == 0
+  claim result.beetle.heading is none and result.beetle.planned_dash is none
+  claim result.beetle.next_dash_at <= result.now
   claim every cell: Cell {
     (result.ground(cell) is :safe) == first_ball.territory.spares(cell)
   }
@@ -148,11 +155,27 @@ spec fn is_outside(cell: Cell, ball: Ball) -> Bool {
 pub fn Game.walk(edit self, direction: Direction) {
   claim identical(self, Game { ..old self, beetle: @beetle })
 
+  // It sets the way of later dashes, but not of one that's already planned.
+  claim @beetle.heading == direction and @beetle.planned_dash == old @beetle.planned_dash
+  claim @beetle.cell == old @beetle.cell and @beetle.next_dash_at == old @beetle.next_dash_at
+
   @beetle.plan(direction)
 }
 
 pub fn Game.dash(edit self) {
   claim identical(self, Game { ..old self, beetle: @beetle })
+  claim @beetle.cell == old @beetle.cell and @beetle.next_dash_at == old @beetle.next_dash_at
+  claim @beetle.heading == old @beetle.heading
+
+  // It plans a dash the way of the last walking key, or else it changes nothing at all.
+  claim if old @beetle.planned_dash is none
+      and @now + 1 >= @beetle.next_dash_at
+      and @beetle.heading is some(direction)
+      and @beetle.cell.neighbor(direction) is not none {
+    @beetle.planned_dash == direction
+  } else {
+    identical(self, old self)
+  }
 
   @beetle.plan_dash(@now)
 }
@@ -321,7 +344,7 @@ pub fn Game.tick(edit self) {
 
   // A ball in the beetle's own cell takes one life, unless it's under 50 ticks since the last.
   // Nothing else does. Winning a den gives one back, up to three, and nothing else does.
-  claim if (is_on_beetle(old @balls, @beetle) or is_on_beetle(@balls, @beetle))
+  claim if (is_on_cell(old @balls, @beetle.cell) or is_on_cell(@balls, @beetle.cell))
       and @now >= old @dazed_until {
     @lives == old @lives - 1 and @dazed_until == @now + 50
   } else {
@@ -332,8 +355,39 @@ pub fn Game.tick(edit self) {
   // Nothing but time ends the wait between shoves.
   claim @next_shove_at == old @next_shove_at
 
+  // No tick takes the beetle more than three cells, or off the floor.
+  claim steps_between(old @beetle.cell, @beetle.cell) <= 3 and @beetle.cell.is_floor()
+
+  // It dashes just when that's planned, and then not for 25 ticks. Otherwise it can only step.
+  claim @beetle.planned_dash is none and @beetle.heading == old @beetle.heading
+  claim if old @beetle.planned_dash is some(direction) {
+    is_dash(old @beetle.cell, @beetle.cell, direction)
+      and @now >= old @beetle.next_dash_at
+      and @beetle.next_dash_at == @now + 25
+  } else {
+    steps_between(old @beetle.cell, @beetle.cell) <= 1
+      and @beetle.next_dash_at == old @beetle.next_dash_at
+  }
+
+  // Only the cushion, the chalk or a hit cuts a dash short.
+  claim if old @beetle.planned_dash is some(direction) {
+    steps_between(old @beetle.cell, @beetle.cell) == 3
+      or @beetle.cell.neighbor(direction) is none
+      or @beetle.cell == old @chalk.cell
+      or @lives < old @lives
+  }
+
+  // The beetle never jumps the chalk, or a ball unless it's dazed.
+  claim every cell: Cell {
+    if is_crossed(cell, old @beetle.cell, @beetle.cell) {
+      cell != old @chalk.cell
+        and (@now < old @dazed_until
+          or not (is_on_cell(old @balls, cell) or is_on_cell(@balls, cell)))
+    }
+  }
+
   // Chalk is gathered just when the beetle is on it, and scores what it has earned.
-  claim follows_chalk_rule(old @chalk, self)
+  claim follows_chalk_rule(old @chalk, self, crosses_refuge(old @beetle.cell, self))
 
   // A den is won just when the beetle is in it and it's all safe, and another appears if it can.
   claim follows_den_rule(old @dens, self)
@@ -360,6 +414,10 @@ pub fn Game.tick(edit self) {
   }
 
   @move_beetle(unrolled)
+
+  // However the beetle came to a cell that was safe, no ball is there, before or after it rolled.
+  prove if (old self).ground(@beetle.cell) is :safe { not touches(unrolled, @beetle.cell) }
+  prove if (old self).ground(@beetle.cell) is :safe { not touches(@balls, @beetle.cell) }
   if @is_hit_on(@beetle.cell, unrolled) {
     @lives -= 1
     @dazed_until = @now + daze_ticks
@@ -371,6 +429,8 @@ pub fn Game.tick(edit self) {
 
 // Takes the dash that's planned, or else any step that's due.
 fn Game.move_beetle(edit self, unrolled: [Ball]) {
+  claim identical(self, Game { ..old self, beetle: @beetle, chalk: @chalk })
+
   direction = @beetle.planned_dash else {
     @beetle.walk(@now)
     return
@@ -392,6 +452,30 @@ fn Game.move_beetle(edit self, unrolled: [Ball]) {
 // and after they rolled, or the beetle could swap cells with one.
 fn Game.is_hit_on(self, cell: Cell, unrolled: [Ball]) -> Bool {
   not @is_dazed() and (touches(unrolled, cell) or touches(@balls, cell))
+}
+
+spec fn steps_between(from: Cell, to: Cell) -> Int {
+  (to.column - from.column).abs() + (to.row - from.row).abs()
+}
+
+// Says that `to` is at least a cell from `from`, straight along this direction.
+spec fn is_dash(from: Cell, to: Cell, direction: Direction) -> Bool {
+  ahead = direction.across * (to.column - from.column) + direction.downward * (to.row - from.row)
+  1 <= ahead and ahead == steps_between(from, to)
+}
+
+// Says that this cell is between the ends of a straight move. A step has no such cell.
+spec fn is_crossed(cell: Cell, from: Cell, to: Cell) -> Bool {
+  cell != from
+    and cell != to
+    and steps_between(from, cell) + steps_between(cell, to) == steps_between(from, to)
+}
+
+// Says that the beetle went over a safe cell on its way from this one.
+spec fn crosses_refuge(from: Cell, game: Game) -> Bool {
+  any cell: Cell {
+    is_crossed(cell, from, game.beetle.cell) and game.ground(cell) is :safe
+  }
 }
 
 fn Game.look_for_den(edit self) {
@@ -452,7 +536,7 @@ spec fn wins(current: Den?, game: Game) -> Bool {
 
 fn Game.look_for_chalk(edit self) {
   claim identical(self, Game { ..old self, chalk: @chalk, rng: @rng })
-  claim follows_chalk_rule(old @chalk, self)
+  claim follows_chalk_rule(old @chalk, self, has_crossed_refuge: false)
 
   @note_shelter()
   if @beetle.cell == @chalk.cell {
@@ -474,10 +558,10 @@ fn Game.note_shelter(edit self) {
 // Says that the chalk and the score stay as they were, unless the beetle is on the chalk. Then it
 // scores 1, and 1 more for each ball in play if a safe cell was touched since the last piece. The
 // next piece is on the floor, outside the refuge and at least 7 cells away.
-spec fn follows_chalk_rule(before: Chalk, game: Game) -> Bool {
+spec fn follows_chalk_rule(before: Chalk, game: Game, has_crossed_refuge: Bool) -> Bool {
   after = game.chalk
   is_on_safe_cell = game.ground(game.beetle.cell) is :safe
-  has_touched = before.has_sheltered or is_on_safe_cell
+  has_touched = before.has_sheltered or has_crossed_refuge or is_on_safe_cell
   if game.beetle.cell == before.cell {
     after.score == before.score + 1 + (if has_touched { game.balls.size } else { 0 })
       and after.has_sheltered == is_on_safe_cell
@@ -495,11 +579,10 @@ proof fn middles_are_unsafe(game: Game) {
   claim game.ground(floor.top_middle) is not :safe and game.ground(floor.bottom_middle) is not :safe
 }
 
-// Says that a ball is within half a cell of the beetle's middle, along both axes.
-spec fn is_on_beetle(balls: [Ball], beetle: Beetle) -> Bool {
+// Says that a ball is within half a cell of this cell's middle, along both axes.
+spec fn is_on_cell(balls: [Ball], cell: Cell) -> Bool {
   any ball in balls {
-    -1000 <= ball.at.x - 2000 * beetle.cell.column < 1000
-      and -1000 <= ball.at.y - 2000 * beetle.cell.row < 1000
+    -1000 <= ball.at.x - 2000 * cell.column < 1000 and -1000 <= ball.at.y - 2000 * cell.row < 1000
   }
 }
 

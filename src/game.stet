@@ -416,8 +416,10 @@ pub fn Game.tick(edit self) {
   @move_beetle(unrolled)
 
   // However the beetle came to a cell that was safe, no ball is there, before or after it rolled.
-  prove if (old self).ground(@beetle.cell) is :safe { not touches(unrolled, @beetle.cell) }
-  prove if (old self).ground(@beetle.cell) is :safe { not touches(@balls, @beetle.cell) }
+  prove if (old self).ground(@beetle.cell) is :safe {
+    not touches(unrolled, @beetle.cell) and not touches(@balls, @beetle.cell)
+  }
+
   if @is_hit_on(@beetle.cell, unrolled) {
     @lives -= 1
     @dazed_until = @now + daze_ticks

@@ -12,6 +12,7 @@ A ball in an ellipse keeps to a territory. It either circles an empty middle (`â
 |-|-|
 | Enter | Starts a game |
 | Arrows, WASD or HJKL | Walk |
+| f | Dashes up to three cells, the way of your last walking key |
 | Space | Shoves the nearest ball inside your ring, the way that its arrow points |
 | p | Pauses |
 | Ctrl-Z | Suspends the program. A game comes back paused |
@@ -23,6 +24,14 @@ Capitals work too.
 - To clear the middle, shove balls sideways near the top or bottom. To clear the ends, shove them up or down near the middle. A mix of both kinds leaves at most a patch around each focus.
 - Each new ball is counted down for three seconds. The refuge that it will take is marked `Ã—`.
 - Chalk is worth 1 point. If you've touched a refuge since the last piece, it's worth 1 more for each ball.
+
+## Dashing
+A terminal waits a moment before it repeats a held key, so when you have to run, press a walking key and then `f`. On the next tick you go up to three cells that way, even if you've only just stepped. Any steps that were waiting are dropped.
+
+- The cushion cuts a dash short, and it stops on the chalk.
+- It's no safer than walking. A ball in your way costs a life, and the dash ends there. For two seconds after a hit you pass through balls unhurt.
+- A refuge that you dash across counts as touched. To win a den, you have to end in it.
+- You can dash once a second, which is 25 ticks. An `f` is ignored if it's too soon, if you've pressed no walking key in this game, or if the cushion is right ahead.
 
 ## Dens
 A den is a patch of 3 by 3 white boxes, which appears once a ball spoils part of the first refuge. Herd every ball clear of it, and stand in it while all nine cells are safe. That scores 3 for each ball in play and gives back a life, up to three. The next den is at least 7 cells away.
@@ -45,10 +54,16 @@ A den is a patch of 3 by 3 white boxes, which appears once a ball spoils part of
 - After the next tick no ball is on a cell that was safe, and a beetle that's there has lost no life.
 - A tick takes one life if a ball is in the beetle's cell, just before or after it rolls, and the last hit was at least 50 ticks ago. Otherwise it takes none.
 
+**Dashing**
+- No tick takes the beetle more than three cells, or off the floor. One with no dash takes it one cell at most.
+- Two dashes in a game are at least 25 ticks apart.
+- Asking for a dash brings one on the next tick, straight along the way of the last step that was asked for before it in this game. But if it's too soon, there was no such step or the cushion is right ahead, asking changes nothing at all.
+- A dash goes three cells, unless it ends at the cushion, on the chalk or with a hit. It never jumps the chalk, or a ball unless the last hit was under 50 ticks ago.
+
 **Shoves and chalk**
 - A shove that's ready turns the nearest ball within three and a half cells, if there is one, and leaves the others alone. The ball goes along the axis that leads away from the beetle fastest. The next shove has to wait 12 ticks.
 - The chalk and its points change just when the beetle is on the chalk. Then the next piece is on the floor, at least 7 cells from the last and not safe.
-- A piece scores 1, and 1 more for each ball in play if the beetle has touched a safe cell since the last piece. A touch is being on one after any tick, or after a shove that turns a ball.
+- A piece scores 1, and 1 more for each ball in play if the beetle has touched a safe cell since the last piece. A touch is being on one after any tick or after a shove that turns a ball, or dashing across one.
 
 **Dens**
 - A game starts with no den. At the end of any tick with none, one appears if there's a place for it. Its nine cells were all safe as the game started, a ball in play reaches its middle, and that's at least 7 cells from the last den's. It stays there until it's won.
@@ -77,7 +92,8 @@ The proofs stop at the picture. Laying out its floor, copying it to the terminal
 - That the search for a den's place covers the whole floor, that each place is as likely, and that dens don't change the balls or the chalk that a seed brings.
 - That a tick lasts a 25th of a second, and what each key does, capitals too. Ctrl-Z and `fg` are tried under a real shell.
 - That a ball never sticks to the cushion, that the wait between balls grows, and how long the shading lasts.
-- Walking. A step is proved to be at most one cell, but not how the game calls on that.
+- Which step is taken and when, that a dash drops the steps that are waiting, and that the next comes 2 ticks after it. Whole games are compared with a plain model.
+- That a game with no dash plays just as it did before there were dashes. Twelve are compared, tick by tick, with a record of the old program.
 - That herding pays: a bot that herds outscores one that only shelters, which outscores one that only runs. One that follows the marks and the arrow wins dens.
 
 ## What's checked at run time

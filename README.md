@@ -39,48 +39,53 @@ A den is a patch of 3 by 3 white boxes, which appears once a ball spoils part of
 - A den gives no shelter of its own. Each box shows its cell's floor: `⊡` is safe, `⊠` is closing, `▨` is shaded and `□` is none of those.
 - A *stray* is a ball whose territory reaches the den. Its sign is reversed and in brackets, as in `(●)`, and the status line counts the strays.
 - While there's a den, a doubled arrow, `⇑ ⇓ ⇐ ⇒`, means that the shove will leave that ball clear of it. A plain arrow means that the ball will be a stray.
-- A shove left or right in the top or bottom three rows clears any den. Most dens have easier ways too, so watch the arrow.
+- Shove a ball left or right while it's in the top or bottom three rows, and it will be clear of any den. It's the ball's row that counts, not yours. Most dens have easier ways too, so watch the arrow.
 
 ## What's proved
+A tick is one step of the game's clock, and there are 25 in a second.
+
+The rules about waits and touches are proved from one tick to the next. That a new game starts them afresh, with no hit, shove or touch on record, is only tested.
+
 **Balls**
 - A ball is always on the table and in its territory, which only a shove changes. Rolling and bouncing never panic, however long they go on.
 - Each ball rolls as it would alone, at a steady speed, and goes straight on unless that would take it off the table.
-- Then it bounces at the cushion, on its own line, and no more than one tick's roll ahead. The first two hold to within a 2,000th of a cell along each axis.
-- It leaves heading inward, within 6 degrees of a mirror's bounce, or 0.6 degrees if it came in at 45. The exception is a graze, which comes and goes at under 10 degrees to the cushion. The tighter bounds in NOTES.md are only tested.
-- A ball enters exactly 75 ticks after it's announced, just as it was announced, and at no other time. The next announcement comes 75 to 275 ticks after that.
+- It bounces where its line meets the cushion, to within a 2,000th of a cell along each axis, and never jumps ahead to get there.
+- It leaves the cushion heading inward, within 6 degrees of a mirror's bounce, or within 0.6 if it came in at 45 degrees. The exception is a graze, which comes and goes at under 10 degrees to the cushion. The tighter bounds in NOTES.md are only tested.
+- A ball enters exactly 75 ticks after it's announced, just as it was announced, and at no other time. The next announcement comes 75 to 275 ticks after it enters.
 
 **Safety**
 - No point of a cell that the game calls safe is in the territory of any ball, in play or announced. Every other cell is reached by a territory, at least on its rim.
-- After the next tick no ball is on a cell that was safe, and a beetle that's there has lost no life.
-- A tick takes one life if a ball is in the beetle's cell, just before or after it rolls, and the last hit was at least 50 ticks ago. Otherwise it takes none.
+- If a cell is safe before a tick, no ball is on it after that tick, and a beetle that ends the tick there loses no life.
+- A tick takes one life if a ball is in the cell where the beetle ends up, just before or after the ball rolls. The exception is when the last hit was under 50 ticks ago. Nothing else takes a life.
 
 **Dashing**
 - No tick takes the beetle more than three cells, or off the floor. One with no dash takes it one cell at most.
 - Two dashes in a game are at least 25 ticks apart.
-- Asking for a dash brings one on the next tick, straight along the way of the last step that was asked for before it in this game. But if it's too soon, there was no such step or the cushion is right ahead, asking changes nothing at all.
-- A dash goes three cells, unless it ends at the cushion, on the chalk or with a hit. It never jumps the chalk, or a ball unless the last hit was under 50 ticks ago.
+- A dash comes on the tick after you ask for it, and goes straight, the way that you had last tried to walk. Asking changes nothing if it's too soon, if you haven't tried to walk in this game, or if the way is blocked.
+- A dash goes three cells, unless its way is blocked, it reaches the chalk or a ball hits you. That only the cushion blocks the way is only tested.
+- It never jumps the chalk. It jumps a ball only if the last hit was under 50 ticks ago.
 
 **Shoves and chalk**
-- A shove that's ready turns the nearest ball within three and a half cells, if there is one, and leaves the others alone. The ball goes along the axis that leads away from the beetle fastest. The next shove has to wait 12 ticks.
-- The chalk and its points change just when the beetle is on the chalk. Then the next piece is on the floor, at least 7 cells from the last and not safe.
+- A shove that's ready turns the nearest ball within three and a half cells, if there is one, and leaves the others alone. The ball goes up, down, left or right, whichever leads away from the beetle fastest. The next shove has to wait 12 ticks.
+- Chalk is gathered and scored when a tick ends with the beetle on it, and at no other time. The next piece is on the floor, at least 7 cells from the last, on a cell that isn't safe then.
 - A piece scores 1, and 1 more for each ball in play if the beetle has touched a safe cell since the last piece. A touch is being on one after any tick or after a shove that turns a ball, or dashing across one.
 
 **Dens**
 - A game starts with no den. At the end of any tick with none, one appears if there's a place for it. Its nine cells were all safe as the game started, a ball in play reaches its middle, and that's at least 7 cells from the last den's. It stays there until it's won.
 - A tick wins it just when it ends with the beetle in the den and all nine cells safe. That scores 3 for each ball in play and gives back one life, up to three. No other tick gives a life.
 - No den is won without a shove that turned a ball since the den appeared.
-- A ball is a stray just while its territory reaches a cell of the den. A shove left or right in the top or bottom three rows always leaves its ball clear of the den.
+- A ball is a stray just while its territory reaches a cell of the den. One that's shoved left or right while it's in the top or bottom three rows is always left clear of the den. Not every ball comes to those rows by itself.
 
 **Pausing**
 - Pausing stops a game that's being played, and changes nothing else. A tick then does nothing. That Ctrl-Z pauses, and that only a key resumes, is only tested.
 
 **The picture**
-- A cell is given the safe color and the dot just when it's safe, `×` just when it's closing, and shading just when the new territory of a ball that was just shoved reaches it.
+- Each cell's floor is given the right look: the safe color and the dot just when it's safe, and `×` just when it's closing. After a shove, the shading goes to just the cells that the ball's new territory reaches.
 - Every ball has a ball's sign in the picture, on one of the two characters for its cell, and only another ball's sign can replace it.
 - The beetle's cell has `@@` just when it's safe, but for the flash of a hit.
-- Whenever a shove would turn a ball, there's an arrow a cell ahead of it, unless a ball or a countdown is drawn there. It's doubled just when there's a den and that ball wouldn't be a stray after the shove.
+- Whenever a shove would turn a ball, there's an arrow a cell from that ball, on the side that it would be sent, unless a ball or a countdown is drawn there. It's doubled just when there's a den and that ball wouldn't be a stray after the shove.
 
-The proofs stop at the picture. Laying out its floor, copying it to the terminal and how its colors look there are only tested.
+The proofs stop short of the screen. Putting each cell's floor in its place, what else is drawn over it, copying the picture to the terminal and how its colors look there are only tested.
 
 ## What's only tested
 - That there's a refuge at all. The proofs keep a ball in its territory, but would allow one that's too large.

@@ -18,3 +18,24 @@ A place is (column, row), in cells from the middle of the table.
 3. **A ball that hits you ends the dash,** which is the open question in NOTES.md. It works as described there, and leaves you dazed in that cell, short of the refuge that you were running for.
 4. **"Next chalk" can offer less than the piece pays.** With two balls, no touch since the last piece, and the chalk on a cell that a shove has made safe, it offers 1 and the piece scores 3. The score is right, since that cell is a touch.
 5. **Only the Ctrl-Z key pauses.** After `kill -TSTP` from elsewhere, the shell's prompt is drawn over the table, and the balls roll at once on `fg`.
+
+## 2027-01-09, a second look, at 63a87d0
+**One bug found,** which needs a terminal that has stalled. None in the rules of the game.
+
+### Bug: while the terminal takes no output, Ctrl-Z and `p` don't stop the game
+- **Input:** Run `tmp/main --seed 7` from bash, at 80 by 24, and press Enter. A second later, hold the terminal's output, as flow control does: call `tcflow(fd, TCOOFF)` on it from another process. A second after that, at tick 50, press Ctrl-Z. Ten seconds later, let the output go with `TCOON`, and type `fg`.
+- **Right answer:** The game is paused at tick 50, with no ball in yet, as it is when the output isn't held. Rule 8 in NOTES.md says "No game time passes from Ctrl-Z until I resume the game by a key." A player whose screen has frozen needs that most.
+- **What it did:** It came back paused at about tick 285, with two balls in. When the output was held for a minute, it came back as "Squashed!", with all three lives lost unseen after Ctrl-Z.
+- `p` does the same, though it had reached the terminal just as early. So does a terminal that simply stops reading for 8 seconds before the key, with no flow control.
+- I didn't see it on a line that's only slow, down to 960 bytes a second.
+
+### What I tried
+- The built program with TERM set to xterm, linux, vt100, screen, dumb or nothing, with LANG=C, and with a size of 0 by 0. Pasted text, function keys, Alt keys, bad UTF-8 and cut-off escapes didn't pause, quit or crash it. A paste that never ends swallows later keys.
+- SIGTERM, SIGINT, SIGQUIT and SIGHUP all put the terminal back. Starting in the background, `kill` while suspended, ten seconds of SIGSTOP, and pipes in and out did no harm.
+- Random play in tmux, in 256 colors, 16 and none. At 75 stops, the screen looked the same as after a full repaint.
+- An hour of game time with the lives topped up, to 259 balls, with no panic. The status line is whole at 99 balls and a score of 9999. At 100 balls, 23 minutes in, and a score of five digits, it cuts two counts short.
+- The gaps that README.md names. In 7.6 million bounces, of 20,000 balls that rolled for ten minutes each, none stuck or broke the bounds in NOTES.md. Over 5,000 balls, the margin on a territory cost 1.2% of the cells that would be safe without it. And 3,000 more games with no dash played just as they do in the program from before dashes.
+
+### For the owner to decide
+1. **Should a stalled terminal pause the game by itself,** as a window that's too small does? With no key pressed, the balls roll on behind the frozen screen, and a minute of that ended the game above.
+2. **`q` is next to `w` and `a`, and quits at once,** even in the middle of a game. The score isn't shown afterward, and the best score isn't kept between runs, so one slip loses both.

@@ -1,6 +1,7 @@
 // These tests run the real main on a fake terminal. Time is simulated, so waiting takes no time.
 import sockets { FakeSignals }
 import system { FakeEnv, FakeLog, FakeStdin, FakeStdout }
+import tasks
 import unix { FakeTerminal }
 
 with Env = FakeEnv.new(),
@@ -54,4 +55,77 @@ test "--seed repeats a game, and without it each game is different" {
   seven = drawn_with(["--seed", "7"])
   expect seven == drawn_with(["--seed", "7"]) and seven != drawn_with(["--seed", "8"])
   expect drawn_with([]) != drawn_with([])
+}
+
+// A stretch of time in which the terminal takes no output.
+data Hold { from: Duration, until: Duration }
+
+type HeldOutput { start: MonotonicTime, holds: List<Hold> }
+
+HeldOutput is Stdout {
+  forward write, flush
+
+  fn write_unbuffered(self, data: [u8], more_ms: Int) -> Stdout.write_unbuffered {
+    now = Clock.monotonic() - @start
+    if @holds.first_where(hold => hold.from <= now < hold.until) is some(hold) {
+      if tasks.sleep(hold.until - now) is not :woke { return :canceled }
+    }
+
+    Stdout.write_unbuffered(data, more_ms)
+  }
+}
+
+// Types each of the keys at its time, and returns the app as SIGTERM finds it at `end`.
+fn app_after(keys: [(Duration, Str)], holds: List<Hold>, end: Duration) -> App {
+  var app = App(7)
+  with Stdin = FakeStdin { input: [], stays_open: true },
+      Signals = FakeSignals.new(),
+      Stdout = HeldOutput { start: Clock.monotonic(), holds } {
+    for (time, typed) in keys { Stdin.after(time, typed) }
+    Signals.after(end, :term)
+    _ = run_on_screen(edit app)
+  }
+
+  app
+}
+
+// From just after Enter to the second countdown, in milliseconds.
+type PlayTime = Int where 1 <= it <= 7000
+
+// Any keys but Enter and those that end the program.
+table Mashed  | keys: Str {
+  nothing     | ""
+  walk        | "d"
+  pause       | "p"
+  pause_twice | "pp"
+  suspend     | "\x1a"
+}
+
+type LongHold = Int where 500 <= it <= 5000
+type ShortHold = Int where 0 <= it < 200
+
+test "a hold of half a second or more pauses the game within a second" (
+  start: PlayTime,
+  length: LongHold,
+  mashed: Mashed,
+) {
+  run_as_written()
+  from = Duration.from_ms(start)
+  until = from + Duration.from_ms(length)
+  app = app_after([(0s, "\r"), (until - 1ms, mashed.keys)], [Hold { from, until }], until + 2s)
+  expect app.phase != :playing and 40ms * app.game.now <= from + 1s
+}
+
+test "a hold of under a fifth of a second never pauses it" (start: PlayTime, length: ShortHold) {
+  run_as_written()
+  from = Duration.from_ms(start)
+  until = from + Duration.from_ms(length)
+  app = app_after([(0s, "\r")], [Hold { from, until }], until + 1s)
+  expect app.phase == :playing and 40ms * app.game.now >= from + 900ms
+}
+
+test "a hold at the title only delays the start" {
+  run_as_written()
+  app = app_after([(0s, "\r")], [Hold { from: 0s, until: 500ms }], 2510ms)
+  expect app.phase == :playing and app.game.now == 50
 }

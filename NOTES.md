@@ -11,7 +11,7 @@
 5. Every new ball is announced exactly 75 ticks (3 seconds) before it enters, and it enters where and how it was announced.
 6. A shove turns only one ball, which is within my reach, and the floor that's then shaded is that ball's new territory.
 7. The beetle has its sheltered look only on a safe cell, and always has it there, but for the flash of a hit.
-8. No game time passes from Ctrl-Z until I resume the game by a key.
+8. No game time passes from Ctrl-Z until I resume the game by a key, and at most a second of it passes once the terminal has stopped taking output.
 9. A piece of chalk scores 1, and 1 more for each ball in play if I've touched a safe cell since the last piece.
 10. A den is won only with the beetle in it and all nine cells safe, and never without a shove since it appeared.
 11. After a shove on a doubled arrow, that ball isn't a stray. After one on a plain arrow, while there's a den, it is.
@@ -41,6 +41,7 @@
 - The ring and the tails keep their look when there's no color.
 - The beetle's look changes in the same frame as the floor does. After a hit, `><` flashes in turn with whichever look applies, and it stays once the game is over.
 - A window that's too small for the table pauses the game.
+- A game is held up once it has gone 300 ms without a tick. That pause stays as it is through Ctrl-Z or a small window, and an Enter that was typed at the frozen screen ends it.
 - Each capital does what its small letter does, on every screen.
 - After Ctrl-Z, a game that was being played comes back paused. Any other screen comes back as it was.
 - A new piece of chalk is at least 7 cells from the last, on a cell that isn't safe at that moment.

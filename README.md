@@ -25,6 +25,13 @@ Capitals work too.
 - Each new ball is counted down for three seconds. The refuge that it will take is marked `×`.
 - Chalk is worth 1 point. If you've touched a refuge since the last piece, it's worth 1 more for each ball.
 
+## If the screen freezes
+A game that's held up for half a second or more, because the terminal takes no output or the program is stopped, pauses by itself and says "Paused: the screen was held up". A delay of under a fifth of a second never pauses it. Only Enter resumes this pause, so a `p` that you typed at the frozen screen can't set it going.
+
+There are two limits:
+- A connection that takes output without showing it can't be noticed, so the game plays on.
+- One that's too slow to keep up may count as held up.
+
 ## Dashing
 A terminal waits a moment before it repeats a held key, so when you have to run, press a walking key and then `f`. On the next tick you go up to three cells that way, even if you've only just stepped. Any steps that were waiting are dropped.
 

@@ -2,7 +2,10 @@
 import random
 import ./game { Game }
 
-pub type Phase = title | playing | paused | over
+// A game is `held_up` if it has paused by itself, because the screen couldn't keep up.
+pub type Phase = title | playing | paused | held_up | over
+
+pub type Pause = Phase where it is :paused | :held_up
 
 pub type App {
   pub game: Game,
@@ -25,11 +28,11 @@ pub fn App.play(edit self) {
   @phase = :playing
 }
 
-pub fn App.pause(edit self) {
+pub fn App.pause(edit self, kind: Pause = :paused) {
   claim identical(self, App { ..old self, phase: @phase })
-  claim @phase == if old @phase is :playing { Phase.paused } else { old @phase }
+  claim @phase == if old @phase is :playing { kind } else { old @phase }
 
-  if @phase is :playing { @phase = :paused }
+  if @phase is :playing { @phase = kind }
 }
 
 pub fn App.tick(edit self) {

@@ -11,6 +11,11 @@ import ./title
 
 const tick_time = 1s / ticks_per_second
 
+// A game that goes this long without a tick is held up. A delay of a fifth of a second leaves 240
+// ms between ticks at most. A terminal that takes no output for half a second leaves over 300, even
+// though it's only noticed at the next change to the picture.
+const held_up_time = 300ms
+
 // The table has a line above it and two below.
 const needed_rows = canvas.rows + 3
 
@@ -61,13 +66,20 @@ fn handle_events(edit app: App) {
       if is_pressed(:char('f')) { app.game.dash() }
       if is_pressed(:char(' ')) { app.game.shove() }
       if is_pressed(:char('p')) { app.pause() }
-      if ui.every("tick", tick_time) { app.tick() }
+      keep_time(edit app)
     }
     :paused => if is_pressed(:char('p')) or is_pressed(:enter) { app.play() }
 
-    // Space won't do here, since the player may still be shoving as the game ends.
-    :title | :over => if is_pressed(:enter) { app.play() }
+    // Space won't do here, since the player may still be shoving as the game ends. Nor will p,
+    // which may have been typed at a frozen screen.
+    :title | :held_up | :over => if is_pressed(:enter) { app.play() }
   }
+}
+
+// A timer that's named for the tick starts afresh with each one, and whenever the game resumes.
+fn keep_time(edit app: App) {
+  if ui.after("held up at {app.game.now}", held_up_time) { app.pause(:held_up) }
+  if ui.every("tick", tick_time) { app.tick() }
 }
 
 fn centered(children: fn()) {
@@ -117,6 +129,7 @@ fn message_for(app: App) -> Run {
     :title => Run { text: "" }
     :playing => advice(app.game)
     :paused => Run { text: "Paused", style: Style { bold: true } }
+    :held_up => Run { text: "Paused: the screen was held up", style: Style { bold: true } }
     :over => Run { text: final_score(app), style: Style { color: :red, bold: true } }
   }
 }
@@ -169,5 +182,6 @@ fn refuge_size(game: Game) -> Int { floor.cells.count(cell => game.ground(cell) 
 table key_help(phase: Phase) -> Str {
   :title or :playing => "arrows walk   f dash   space shove   p pause   q quit"
   :paused            => "p resume   q quit"
+  :held_up           => "enter resume   q quit"
   :over              => "enter play again   q quit"
 }

@@ -33,6 +33,12 @@ fn Player.wait(edit self, ticks: Int) {
   }
 }
 
+// Lets time pass with nothing drawn, as it does while the program is stopped, and types meanwhile.
+fn Player.hold_up(edit self, time: Duration, keys: Str = "") {
+  @session.advance(time)
+  @press(keys)
+}
+
 // Returns the cells in whose left half the screen shows `char`.
 fn cells_showing(screen: Str, char: Char) -> List<Cell> {
   lines = screen.lines().map(line => line.char_list())
@@ -77,6 +83,7 @@ fn player_at(phase: Phase) -> Player {
 
   var player = Player(1)
   if phase is :paused { player.press("p") }
+  if phase is :held_up { player.hold_up(1s) }
   while player.app.phase != phase { player.app.tick() }
   player
 }
@@ -369,7 +376,7 @@ test "Ctrl-Z pauses, and the ball enters once the rest of its warning has been p
 }
 
 test "Ctrl-Z leaves any other screen as it was" {
-  var player = player_at(each(Phase.title, :paused, :over))
+  var player = player_at(each(Phase.title, :paused, :held_up, :over))
   player.session.resize((each(80, 73), 24))
   (screen, phase) = (player.screen(), player.app.phase)
   player.press(ctrl_z)
@@ -699,4 +706,54 @@ test "the line of keys has the dash" {
   player.session.resize((74, 24))
   expect player.screen().lines()[23].trim()
     == "arrows walk   f dash   space shove   p pause   q quit"
+}
+
+test "a game that's held up for half a second pauses, and only Enter resumes it" {
+  var player = Player(7)
+  player.wait(25)
+  player.hold_up(each(500ms, 1h), each("", "p", "pp", "df "))
+  player.press("pP")
+  player.wait(50)
+  expect player.message() == "Paused: the screen was held up" and player.app.game.now == 25
+  expect player.screen().lines()[23].trim() == "enter resume   q quit"
+
+  player.press("\r")
+  player.wait(49)
+  expect player.status().contains("Balls 0")
+  player.wait(1)
+  expect player.status().contains("Balls 1") and player.app.game.now == 75
+  expect player.app.game.beetle.cell.column == 0
+}
+
+test "a delay of under a fifth of a second doesn't pause it, even just before a tick" {
+  var player = Player(7)
+  for _ in 0..5 {
+    player.session.advance(39ms)
+    player.hold_up(199ms)
+    player.wait(1)
+    expect player.app.phase == :playing
+  }
+}
+
+test "time that's spent on any other screen doesn't count as being held up" {
+  var player = player_at(each(Phase.all.filter(phase => phase is not :playing)))
+  screen = player.screen()
+  player.hold_up(5s)
+  expect player.screen() == screen
+  player.press(if player.app.phase is :paused { "p" } else { "\r" })
+  player.wait(25)
+  expect player.app.phase == :playing and player.app.game.now == 25
+}
+
+// Nothing is sent to the terminal while the picture stays the same, so a hold would go unnoticed.
+test "the picture changes often enough to notice a hold of half a second" {
+  var app = App(each(u64(1), 2, 7)), last = "", changed_on = 0
+  app.play()
+  while app.phase is :playing and app.game.now < 400 {
+    var frame = Frame.new((74, 21))
+    scene.draw(app.game).show(edit frame)
+    if frame.text() != last { (last, changed_on) = (frame.text(), app.game.now) }
+    app.tick()
+    expect 500ms - tick_time * (app.game.now - changed_on) > held_up_time
+  }
 }

@@ -88,7 +88,7 @@ class Game:
             self.wait(0.02)
         self.wait(0.2)
         self.output = ""
-        self.type("fg\r")
+        self.type("fg\n")  # A shell may leave the terminal raw after SIGTSTP, and then "\r" won't do.
 
 
 with Game() as game:

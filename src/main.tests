@@ -129,3 +129,10 @@ test "a hold at the title only delays the start" {
   app = app_after([(0s, "\r")], [Hold { from: 0s, until: 500ms }], 2510ms)
   expect app.phase == :playing and app.game.now == 50
 }
+
+test "Ctrl-Z during a short hold comes before the tick that was delayed" {
+  run_as_written()
+  until = each(4_120ms, 4_150ms)
+  app = app_after([(0s, "\r"), (4_100ms, "\x1a")], [Hold { from: 4_060ms, until }], 6s)
+  expect app.phase == :paused and app.game.now == 102
+}

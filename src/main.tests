@@ -1,4 +1,5 @@
 // These tests run the real main on a fake terminal. Time is simulated, so waiting takes no time.
+import sim
 import sockets { FakeSignals }
 import system { FakeEnv, FakeLog, FakeStdin, FakeStdout }
 import tasks
@@ -135,4 +136,23 @@ test "Ctrl-Z during a short hold comes before the tick that was delayed" {
   until = each(4_120ms, 4_150ms)
   app = app_after([(0s, "\r"), (4_100ms, "\x1a")], [Hold { from: 4_060ms, until }], 6s)
   expect app.phase == :paused and app.game.now == 102
+}
+
+type AnyHold = Int where 0 <= it <= 1000
+
+test "no tick passes after Ctrl-Z, whenever it comes in a hold" (
+  start: PlayTime,
+  before_key: AnyHold,
+  after_key: AnyHold,
+) {
+  run_as_written()
+  sim.set_max_delay(0ms)  // No program could tell a key that's delivered late from a later key.
+  from = Duration.from_ms(start)
+  pressed = from + Duration.from_ms(before_key)
+  holds: List<Hold> = [Hold { from, until: pressed + Duration.from_ms(after_key) }]
+
+  // A tick in the very millisecond of the key may come first.
+  as_pressed = app_after([(0s, "\r")], holds, pressed + 1ms)
+  later = app_after([(0s, "\r"), (pressed, "\x1a")], holds, pressed + 2s)
+  expect later.phase != :playing and later.game.now <= as_pressed.game.now
 }

@@ -133,6 +133,7 @@ test "a hold at the title only delays the start" {
 
 test "Ctrl-Z during a short hold comes before the tick that was delayed" {
   run_as_written()
+  sim.set_max_delay(0ms)  // No program could tell a key that's delivered late from a later key.
   until = each(4_120ms, 4_150ms)
   app = app_after([(0s, "\r"), (4_100ms, "\x1a")], [Hold { from: 4_060ms, until }], 6s)
   expect app.phase == :paused and app.game.now == 102
@@ -146,7 +147,7 @@ test "no tick passes after Ctrl-Z, whenever it comes in a hold" (
   after_key: AnyHold,
 ) {
   run_as_written()
-  sim.set_max_delay(0ms)  // No program could tell a key that's delivered late from a later key.
+  sim.set_max_delay(0ms)
   from = Duration.from_ms(start)
   pressed = from + Duration.from_ms(before_key)
   holds: List<Hold> = [Hold { from, until: pressed + Duration.from_ms(after_key) }]

@@ -8,6 +8,7 @@ import ./floor { Direction }
 import ./game { Game, starting_lives, ticks_per_second }
 import ./scene
 import ./title
+import ./traffic { Traffic }
 
 const tick_time = 1s / ticks_per_second
 
@@ -27,7 +28,7 @@ table walking_keys(direction: Direction) -> [Key; 3] {
 }
 
 // This runs again after every key or timer, so the state changes only inside a handler.
-pub fn show(edit app: App) {
+pub fn show(edit app: App, traffic: Traffic) {
   // Ctrl-Z is passed on, so that it still suspends the program.
   ui.intercept_keys(event => {
     if event is :key(:char('z'), :ctrl) { app.pause() }
@@ -36,7 +37,7 @@ pub fn show(edit app: App) {
 
   ui.with_size((columns, rows) => {
     if columns >= canvas.columns and rows >= needed_rows {
-      handle_events(edit app)
+      handle_events(edit app, traffic)
       centered(() => draw(app))
     } else {
       if ui.after("too small", 0s) { app.pause() }
@@ -54,7 +55,7 @@ fn is_pressed(key: Key) -> Bool {
   ui.is_pressed(key) or (key is :char(letter) and ui.is_pressed(:char(letter.upper_ascii())))
 }
 
-fn handle_events(edit app: App) {
+fn handle_events(edit app: App, traffic: Traffic) {
   match app.phase {
     :playing => {
       for direction in Direction.all {
@@ -66,7 +67,7 @@ fn handle_events(edit app: App) {
       if is_pressed(:char('f')) { app.game.dash() }
       if is_pressed(:char(' ')) { app.game.shove() }
       if is_pressed(:char('p')) { app.pause() }
-      keep_time(edit app)
+      keep_time(edit app, traffic)
     }
     :paused => if is_pressed(:char('p')) or is_pressed(:enter) { app.play() }
 
@@ -77,9 +78,9 @@ fn handle_events(edit app: App) {
 }
 
 // A timer that's named for the tick starts afresh with each one, and whenever the game resumes.
-fn keep_time(edit app: App) {
+fn keep_time(edit app: App, traffic: Traffic) {
   if ui.after("held up at {app.game.now}", held_up_time) { app.pause(:held_up) }
-  if ui.every("tick", tick_time) { app.tick() }
+  if ui.every("tick", tick_time) and not traffic.has_ctrl_z { app.tick() }
 }
 
 fn centered(children: fn()) {

@@ -16,7 +16,7 @@ fn Player.new(seed: u64) -> Player {
 
 fn Player.frame(edit self) -> Frame {
   edit app = @app
-  @session.render((edit provider) => with ui.View = edit provider { show(edit app) })
+  @session.render((edit provider) => with ui.View = edit provider { show(edit app, Traffic {}) })
 }
 
 fn Player.screen(edit self) -> Text { @frame().text() }

@@ -757,3 +757,20 @@ test "the picture changes often enough to notice a hold of half a second" {
     expect 500ms - tick_time * (app.game.now - changed_on) > held_up_time
   }
 }
+
+test "q pauses a game and asks, and then only y quits" {
+  var player = Player(7)
+  player.wait(30)
+  for key in ["q", "q", "Q"] { player.press(key) }
+  player.wait(125)
+  expect not player.session.has_quit() and player.app.game.now == 30
+  expect player.message() == "Quit this game?"
+  expect player.screen().lines()[23].trim() == "y quit   p or enter resume"
+
+  player.press(each("p", "P", "\r"))
+  player.press("y")
+  player.wait(25)
+  expect not player.session.has_quit() and player.app.game.now == 55
+  player.press(each("qy", "qY", "QY"))
+  expect player.session.has_quit()
+}

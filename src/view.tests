@@ -774,3 +774,22 @@ test "q pauses a game and asks, and then only y quits" {
   player.press(each("qy", "qY", "QY"))
   expect player.session.has_quit()
 }
+
+// Keys that don't lead to another screen, and a tick's wait.
+table Slip  | keys: Str {
+  small_q   | "q"
+  capital_q | "Q"
+  held_q    | "qqq"
+  beside_q  | "wa"
+  act       | "f "
+  nothing   | ""
+}
+
+test "no slips onto q quit a game that's being played" (slips: List<Slip>) {
+  var player = Player(7)
+  for slip in slips.first_items(40) {
+    player.press(slip.keys)
+    player.wait(1)
+    expect not player.session.has_quit()
+  }
+}

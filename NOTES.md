@@ -18,6 +18,7 @@
 12. A dash never takes me more than three cells, or off the floor.
 13. Two dashes in a game are never fewer than 25 ticks apart.
 14. A game in which I never dash plays just as it did before there were dashes.
+15. `q` alone, however often I press it, never quits from a game that's being played.
 
 ## Other rules
 - Floor that an announced ball will take is closing, and not safe.
@@ -42,6 +43,7 @@
 - The beetle's look changes in the same frame as the floor does. After a hit, `><` flashes in turn with whichever look applies, and it stays once the game is over.
 - A window that's too small for the table pauses the game.
 - A game is held up once it has gone 300 ms without a tick. That pause stays as it is through Ctrl-Z or a small window, and an Enter that was typed at the frozen screen ends it.
+- A second `q` does nothing at "Quit this game?". In a window that's too small, `q` quits at once, even if that question is waiting behind it.
 - Each capital does what its small letter does, on every screen.
 - After Ctrl-Z, a game that was being played comes back paused. Any other screen comes back as it was.
 - A new piece of chalk is at least 7 cells from the last, on a cell that isn't safe at that moment.

@@ -16,7 +16,8 @@ A ball in an ellipse keeps to a territory. It either circles an empty middle (`â
 | Space | Shoves the nearest ball inside your ring, the way that its arrow points |
 | p | Pauses |
 | Ctrl-Z | Suspends the program. A game comes back paused |
-| q | Quits |
+| q | Quits. While a game is being played, it pauses and asks first: `y` quits, and `p` or Enter resumes |
+| Ctrl-C | Quits at once |
 
 Capitals work too.
 

@@ -2,10 +2,11 @@
 import random
 import ./game { Game }
 
-// A game is `held_up` if it has paused by itself, because the screen couldn't keep up.
-pub type Phase = title | playing | paused | held_up | over
+// A game is `held_up` if it has paused by itself, because the screen couldn't keep up. It's
+// `asking` while the player is asked whether to quit it.
+pub type Phase = title | playing | paused | held_up | asking | over
 
-pub type Pause = Phase where it is :paused | :held_up
+pub type Pause = Phase where it is :paused | :held_up | :asking
 
 pub type App {
   pub game: Game,

@@ -12,17 +12,18 @@ with Env = FakeEnv.new(),
   Stdout, Console = FakeStdout.new(),
   Terminal = FakeTerminal.new()
 
-test "q or Q quits, and the terminal is put back" {
+test "q and then y quit, and the terminal is put back" {
   // If the q were lost, the program would rightly keep running.
   run_as_written()
   Stdin.after(1s, "\r")
-  Stdin.after(2s, each("q", "Q"))
+  Stdin.after(2s, each("qy", "QY"))
   expect main() == 0 and Terminal.mode is :normal
   expect Stdout.out.contains("Balls")
 }
 
-test "Ctrl-C isn't a success" {
+test "Ctrl-C quits at once, and isn't a success" {
   run_as_written()
+  Stdin.after(500ms, each("", "\r", "\rp", "\rq"))
   Stdin.after(1s, "\x03")
   expect main() == 130
 }
@@ -45,7 +46,7 @@ fn drawn_with(arguments: List<Text>) -> List<u8> {
       Stdin = FakeStdin { input: [], stays_open: true },
       Stdout, Console = FakeStdout.new() {
     Stdin.after(1s, "\r")
-    Stdin.after(9s, "q")
+    Stdin.after(9s, "qy")
     expect main() == 0
     copy Stdout.out
   }

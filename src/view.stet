@@ -44,10 +44,10 @@ pub fn show(edit app: App, traffic: Traffic) {
       ui.text(
         "The table needs a window of {canvas.columns} by {needed_rows}. Enlarge it, or press q to quit."
       )
+
+      if is_pressed(:char('q')) { ui.quit() }
     }
   })
-
-  if is_pressed(:char('q')) { ui.quit() }
 }
 
 // A capital counts as its small letter, so that the keys work with Caps Lock on.
@@ -67,13 +67,24 @@ fn handle_events(edit app: App, traffic: Traffic) {
       if is_pressed(:char('f')) { app.game.dash() }
       if is_pressed(:char(' ')) { app.game.shove() }
       if is_pressed(:char('p')) { app.pause() }
+      if is_pressed(:char('q')) { app.pause(:asking) }
       keep_time(edit app, traffic)
     }
-    :paused => if is_pressed(:char('p')) or is_pressed(:enter) { app.play() }
+    :paused => {
+      if is_pressed(:char('p')) or is_pressed(:enter) { app.play() }
+      if is_pressed(:char('q')) { ui.quit() }
+    }
+    :asking => {
+      if is_pressed(:char('p')) or is_pressed(:enter) { app.play() }
+      if is_pressed(:char('y')) { ui.quit() }
+    }
 
     // Space won't do here, since the player may still be shoving as the game ends. Nor will p,
     // which may have been typed at a frozen screen.
-    :title | :held_up | :over => if is_pressed(:enter) { app.play() }
+    :title | :held_up | :over => {
+      if is_pressed(:enter) { app.play() }
+      if is_pressed(:char('q')) { ui.quit() }
+    }
   }
 }
 
@@ -131,6 +142,7 @@ fn message_for(app: App) -> Run {
     :playing => advice(app.game)
     :paused => Run { text: "Paused", style: Style { bold: true } }
     :held_up => Run { text: "Paused: the screen was held up", style: Style { bold: true } }
+    :asking => Run { text: "Quit this game?", style: Style { bold: true } }
     :over => Run { text: final_score(app), style: Style { color: :red, bold: true } }
   }
 }
@@ -184,5 +196,6 @@ table key_help(phase: Phase) -> Str {
   :title or :playing => "arrows walk   f dash   space shove   p pause   q quit"
   :paused            => "p resume   q quit"
   :held_up           => "enter resume   q quit"
+  :asking            => "y quit   p or enter resume"
   :over              => "enter play again   q quit"
 }

@@ -72,7 +72,7 @@ test "capitals walk, pause, resume and quit" {
   expect player.screen().contains("Paused")
   player.press("P")
   expect player.app.phase == :playing and not player.session.has_quit()
-  player.press("Q")
+  player.press("QY")
   expect player.session.has_quit()
 }
 
@@ -84,11 +84,18 @@ fn player_at(phase: Phase) -> Player {
   var player = Player(1)
   if phase is :paused { player.press("p") }
   if phase is :held_up { player.hold_up(1s) }
+  if phase is :asking { player.press("q") }
   while player.app.phase != phase { player.app.tick() }
   player
 }
 
-test "each capital does what its small letter does, on every screen" {
+table quitting_letter(phase: Phase, is_too_small: Bool) -> Char? {
+  :playing | false => none
+  :asking  | false => 'y'
+  _        | _     => 'q'
+}
+
+test "each capital does what its small letter does, and one letter at most quits, on every screen" {
   (phase, columns) = (each(Phase.all), each(80, 73))
   for letter in "abcdefghijklmnopqrstuvwxyz".chars {
     outcomes = [letter, letter.upper_ascii()].map(key => {
@@ -99,7 +106,8 @@ test "each capital does what its small letter does, on every screen" {
       (player.app.phase, player.app.game.beetle.cell, player.session.has_quit())
     })
 
-    expect outcomes[0] == outcomes[1] and outcomes[1].2 == (letter == 'q')
+    expect outcomes[0] == outcomes[1]
+    expect outcomes[1].2 == (quitting_letter(phase, is_too_small: columns < 74) == letter)
   }
 }
 
@@ -376,7 +384,7 @@ test "Ctrl-Z pauses, and the ball enters once the rest of its warning has been p
 }
 
 test "Ctrl-Z leaves any other screen as it was" {
-  var player = player_at(each(Phase.title, :paused, :held_up, :over))
+  var player = player_at(each(Phase.title, :paused, :held_up, :asking, :over))
   player.session.resize((each(80, 73), 24))
   (screen, phase) = (player.screen(), player.app.phase)
   player.press(ctrl_z)

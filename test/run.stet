@@ -15,7 +15,7 @@ fn wait_for(terminal: net.Conn, edit screen: tui.Pane, text: Str) {
   }
 }
 
-// Runs a command, types each of the keys and waits for its text, and then quits.
+// Runs a command, types each of the keys and waits for its text, and then quits the game.
 fn play(command: exec.Command, steps: [(Str, Str)]) {
   options = exec.Start {
     input: :terminal,
@@ -34,7 +34,7 @@ fn play(command: exec.Command, steps: [(Str, Str)]) {
     wait_for(terminal, edit screen, text)
   }
 
-  terminal.add("q".bytes)
+  terminal.add("qy".bytes)
 
   // Read to the end, since it can't end while the terminal's buffer is full.
   while tasks.limit_waits(10s, () => terminal.next()) is not none {}

@@ -77,17 +77,20 @@ HeldOutput is Stdout {
   }
 }
 
-// Types each of the keys at its time, and returns the app as SIGTERM finds it at `end`.
-fn app_after(keys: [(Duration, Str)], holds: List<Hold>, end: Duration) -> App {
-  var app = App(7)
+// Types each of the keys at its time, and sends SIGTERM at `end`.
+fn sit(edit app: App, keys: [(Duration, Str)], holds: List<Hold>, end: Duration) -> ui.Ending {
   with Stdin = FakeStdin { input: [], stays_open: true },
       Signals = FakeSignals.new(),
       Stdout = HeldOutput { start: Clock.monotonic(), holds } {
     for (time, typed) in keys { Stdin.after(time, typed) }
     Signals.after(end, :term)
-    _ = run_on_screen(edit app)
+    run_on_screen(edit app)
   }
+}
 
+fn app_after(keys: [(Duration, Str)], holds: List<Hold>, end: Duration) -> App {
+  var app = App(7)
+  expect sit(edit app, keys, holds, end) == :interrupted
   app
 }
 
@@ -157,4 +160,13 @@ test "no tick passes after Ctrl-Z, whenever it comes in a hold" (
   as_pressed = app_after([(0s, "\r")], holds, pressed + 1ms)
   later = app_after([(0s, "\r"), (pressed, "\x1a")], holds, pressed + 2s)
   expect later.phase != :playing and later.game.now <= as_pressed.game.now
+}
+
+test "a q at the frozen screen doesn't quit, but one does as soon as the pause is shown" {
+  run_as_written()
+  holds: List<Hold> = [Hold { from: 4s, until: each(4_400ms, 6s) }]
+  var app = App(7), keys: List<(Duration, Str)> = [(0s, "\r"), (4_100ms, "q")]
+  expect app_after(keys, holds, 7s).phase == :held_up
+  keys.push((holds[0].until + 20ms, "q"))
+  expect sit(edit app, keys, holds, 7s) == :quit
 }

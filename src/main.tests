@@ -164,9 +164,27 @@ test "no tick passes after Ctrl-Z, whenever it comes in a hold" (
 
 test "a q at the frozen screen doesn't quit, but one does as soon as the pause is shown" {
   run_as_written()
+  sim.set_max_delay(0ms)
   holds: List<Hold> = [Hold { from: 4s, until: each(4_400ms, 6s) }]
   var app = App(7), keys: List<(Duration, Str)> = [(0s, "\r"), (4_100ms, "q")]
   expect app_after(keys, holds, 7s).phase == :held_up
   keys.push((holds[0].until + 20ms, "q"))
   expect sit(edit app, keys, holds, 7s) == :quit
+}
+
+test "no q quits while the screen shows a game being played, however long it's held" (
+  start: PlayTime,
+  length: AnyHold,
+  presses: List<AnyHold>,
+) {
+  run_as_written()
+  sim.set_max_delay(0ms)
+  from = Duration.from_ms(start)
+  until = from + Duration.from_ms(length)
+  var app = App(7), keys: List<(Duration, Str)> = [(0s, "\r")]
+  for press in presses.first_items(5).sorted() {
+    keys.push((min(from + Duration.from_ms(press), until), "q"))
+  }
+
+  expect sit(edit app, keys, [Hold { from, until }], until + 1s) == :interrupted
 }

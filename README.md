@@ -27,7 +27,7 @@ Capitals work too.
 - Chalk is worth 1 point. If you've touched a refuge since the last piece, it's worth 1 more for each ball.
 
 ## If the screen freezes
-A game that's held up for half a second or more, because the terminal takes no output or the program is stopped, pauses by itself and says "Paused: the screen was held up". A delay of under a fifth of a second never pauses it. Only Enter resumes this pause, so a `p` that you typed at the frozen screen can't set it going.
+A game that's held up for half a second or more, because the terminal takes no output or the program is stopped, pauses by itself and says "Paused: the screen was held up". A delay of under a fifth of a second never pauses it. Only Enter resumes this pause, so a `p` that you typed at the frozen screen can't set it going. A `q` that you typed there is ignored, and one quits once the pause is shown.
 
 There are two limits:
 - A connection that takes output without showing it can't be noticed, so the game plays on.

@@ -79,9 +79,17 @@ fn handle_events(edit app: App, traffic: Traffic) {
       if is_pressed(:char('y')) { ui.quit() }
     }
 
-    // Space won't do here, since the player may still be shoving as the game ends. Nor will p,
-    // which may have been typed at a frozen screen.
-    :title | :held_up | :over => {
+    // Keys that were typed at the frozen screen arrive here, though they were meant for the game.
+    // So p doesn't resume it, and q only quits once this pause has been shown.
+    :held_up => {
+      if is_pressed(:enter) { app.play() }
+
+      // The key is asked for first, since term_ui only offers one that the last frame asked for.
+      if is_pressed(:char('q')) and traffic.frames > app.frozen_frame { ui.quit() }
+    }
+
+    // Space won't do here, since the player may still be shoving as the game ends.
+    :title | :over => {
       if is_pressed(:enter) { app.play() }
       if is_pressed(:char('q')) { ui.quit() }
     }
@@ -90,7 +98,11 @@ fn handle_events(edit app: App, traffic: Traffic) {
 
 // A timer that's named for the tick starts afresh with each one, and whenever the game resumes.
 fn keep_time(edit app: App, traffic: Traffic) {
-  if ui.after("held up at {app.game.now}", held_up_time) { app.pause(:held_up) }
+  if ui.after("held up at {app.game.now}", held_up_time) {
+    app.pause(:held_up)
+    app.frozen_frame = traffic.frames
+  }
+
   if ui.every("tick", tick_time) and not traffic.has_ctrl_z { app.tick() }
 }
 

@@ -6,7 +6,7 @@ import ./den { Den }
 import ./floor { Cell }
 import ./game { without_den }
 
-type Player { app: App, session: ui.Session }
+type Player { app: App, session: ui.Session, traffic: Traffic = Traffic {} }
 
 fn Player.new(seed: u64) -> Player {
   var player = Player { app: App(seed), session: ui.Session.new((80, 24)) }
@@ -15,8 +15,9 @@ fn Player.new(seed: u64) -> Player {
 }
 
 fn Player.frame(edit self) -> Frame {
+  @traffic.note_frame()
   edit app = @app
-  @session.render((edit provider) => with ui.View = edit provider { show(edit app, Traffic {}) })
+  @session.render((edit provider) => with ui.View = edit provider { show(edit app, @traffic) })
 }
 
 fn Player.screen(edit self) -> Text { @frame().text() }
@@ -719,7 +720,7 @@ test "the line of keys has the dash" {
 test "a game that's held up for half a second pauses, and only Enter resumes it" {
   var player = Player(7)
   player.wait(25)
-  player.hold_up(each(500ms, 1h), each("", "p", "pp", "df "))
+  player.hold_up(each(500ms, 1h), each("", "p", "pp", "df ", "qq", "qp"))
   player.press("pP")
   player.wait(50)
   expect player.message() == "Paused: the screen was held up" and player.app.game.now == 25

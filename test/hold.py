@@ -97,7 +97,7 @@ with Game() as game:
     game.wait_for("Paused")
     game.expect("Balls 0", "♥ ♥ ♥")
 
-for keys in ["p", ""]:
+for keys in ["p", "", "qq"]:
     with Game() as game:
         game.press_while_held(keys, 2)
         game.wait_for(HELD_UP)

@@ -262,15 +262,25 @@ test "a touch of a safe cell counts while the beetle is dazed" {
   expect game.chalk.score == 3
 }
 
-// Two balls are in play, and a shove has made the chalk's cell safe, but not the beetle's beside
+// Two balls are in play, and a shove would make the chalk's cell safe, but not the beetle's beside
 // it.
-fn game_beside_safe_chalk() -> Game {
+pub fn game_beside_exposed_chalk() -> Game {
   beside = Cell { column: 3, row: 8 }
-  var game = unsheltered_at(beside, [ball_at(4000, 12_000, :left), ball_at(1000, 0, :up)])
+  game = unsheltered_at(beside, [ball_at(4000, 12_000, :left), ball_at(1000, 0, :up)])
   expect game.ground(game.chalk.cell) == :exposed
-  game.shove()
-  expect game.ground(game.chalk.cell) == :safe and game.ground(beside) == :exposed
   game
+}
+
+fn game_beside_safe_chalk() -> Game {
+  var game = game_beside_exposed_chalk()
+  game.shove()
+  expect game.ground(game.chalk.cell) == :safe and game.ground(game.beetle.cell) == :exposed
+  game
+}
+
+// The announced ball will take every cell.
+pub fn with_all_closing(game: Game) -> Game {
+  Game { ..game, announced: Announcement { ball: ball_at(0, 0, :right), enters_at: game.now + 75 } }
 }
 
 test "the chalk's own cell counts as a touch, if it's safe" {

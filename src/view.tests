@@ -313,6 +313,16 @@ test "the status line offers the bonus for a touch just after a hit" {
   expect player.screen().contains("Next chalk +3")
 }
 
+test "the bonus is offered, and no touch is asked for, just while the chalk's own cell is safe" {
+  var player = player_in(without_den(game.game_beside_exposed_chalk()))
+  expect player.status().contains("Next chalk +1 ") and player.message().starts_with("Touch the")
+  player.press(" ")
+  expect player.status().contains("Next chalk +3 ") and player.message().starts_with("Watch for")
+  player.app.game = game.with_all_closing(player.app.game)
+  expect player.app.game.ground(player.app.game.chalk.cell) == :closing
+  expect player.status().contains("Next chalk +1 ")
+}
+
 test "the advice follows the game: shelter, then run, and herd once the refuge is small" {
   var player = Player(1)
   player.wait(75)

@@ -134,6 +134,21 @@ pub fn Game.ground(self, cell: Cell) -> Ground {
 
 pub fn Game.is_sheltered(self) -> Bool { @ground(@beetle.cell) is :safe }
 
+// Returns what the piece of chalk would score if the beetle were put on it now.
+pub fn Game.chalk_offer(self) -> Int {
+  // That's by the rule that each tick is proved to follow.
+  claim every gathered: Game {
+    if gathered.beetle.cell == @chalk.cell
+        and identical(gathered.balls, @balls)
+        and identical(gathered.announced, @announced)
+        and follows_chalk_rule(@chalk, gathered, has_crossed_refuge: false) {
+      gathered.chalk.score == @chalk.score + result
+    }
+  }
+
+  @chalk.worth(@balls.size)
+}
+
 // Returns whether this ball's territory reaches a cell of the den.
 pub fn Game.is_stray(self, ball: Ball) -> Bool {
   claim result

@@ -136,7 +136,7 @@ fn status_line(game: Game) {
     // The lives are outside this row, since a full line has no room for a gap before them.
     ui.row(gap: 3, () => {
       ui.label("Score {game.score()}", style: Style { bold: true })
-      ui.label("Next chalk +{game.chalk.worth(game.balls.size)}")
+      ui.label("Next chalk +{game.chalk_offer()}")
       ui.label("Balls {game.balls.size}")
       ui.label("Safe cells {refuge_size(game)}")
       if game.dens.current is not none { ui.label("Strays {game.strays().size}") }

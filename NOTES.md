@@ -19,6 +19,7 @@
 13. Two dashes in a game are never fewer than 25 ticks apart.
 14. A game in which I never dash plays just as it did before there were dashes.
 15. `q` alone, however often I press it, never quits from a game that's being played.
+16. "Next chalk" is what the piece would score if I were put on it now.
 
 ## Other rules
 - Floor that an announced ball will take is closing, and not safe.
@@ -47,7 +48,7 @@
 - Each capital does what its small letter does, on every screen.
 - After Ctrl-Z, a game that was being played comes back paused. Any other screen comes back as it was.
 - A new piece of chalk is at least 7 cells from the last, on a cell that isn't safe at that moment.
-- Chalk stays where it is when its cell becomes safe, and earns the bonus there.
+- Chalk stays where it is when its cell becomes safe, and earns the bonus there. The advice then asks for no touch.
 - Any moment on a safe cell is a touch, even just after a hit, in the middle of a dash, or between a shove and the next tick. If the chalk's own cell is safe, it counts for that piece and the next. A ball that's only announced adds nothing to the bonus.
 - There's one den at most, of 3 by 3 cells. It stays until it's won, gives no shelter, and may lie under the beetle or the chalk.
 - At the end of any tick with no den, even the one that won the last, a den appears if there's a place, drawn by the seed from all of them. A place has all nine cells among the 263 that are safe as a game starts, a middle that a ball in play reaches, and that middle at least 7 cells from the middle of this game's last den.

@@ -24,7 +24,7 @@ Capitals work too.
 - A shove sends a ball away from you, and briefly shades its new territory. A miss costs half a second.
 - To clear the middle, shove balls sideways near the top or bottom. To clear the ends, shove them up or down near the middle. A mix of both kinds leaves at most a patch around each focus.
 - Each new ball is counted down for three seconds. The refuge that it will take is marked `×`.
-- Chalk is worth 1 point. If you've touched a refuge since the last piece, it's worth 1 more for each ball.
+- Chalk is worth 1 point. If you've touched a refuge since the last piece, it's worth 1 more for each ball. So is a piece whose own cell is safe.
 
 ## If the screen freezes
 A game that's held up for half a second or more, because the terminal takes no output or the program is stopped, pauses by itself and says "Paused: the screen was held up". A delay of under a fifth of a second never pauses it. Only Enter resumes this pause, so a `p` that you typed at the frozen screen can't set it going. A `q` that you typed there is ignored, and one quits once the pause is shown.
@@ -77,6 +77,7 @@ The rules about waits and touches are proved from one tick to the next. That a n
 - A shove that's ready turns the nearest ball within three and a half cells, if there is one, and leaves the others alone. The ball goes up, down, left or right, whichever leads away from the beetle fastest. The next shove has to wait 12 ticks.
 - Chalk is gathered and scored when a tick ends with the beetle on it, and at no other time. The next piece is on the floor, at least 7 cells from the last, on a cell that isn't safe then.
 - A piece scores 1, and 1 more for each ball in play if the beetle has touched a safe cell since the last piece. A touch is being on one after any tick or after a shove that turns a ball, or dashing across one.
+- The offer for the next piece is what it would score by that rule, if the beetle were put on it now. That the status line shows it as "Next chalk" is only tested.
 
 **Dens**
 - A game starts with no den. At the end of any tick with none, one appears if there's a place for it. Its nine cells were all safe as the game started, a ball in play reaches its middle, and that's at least 7 cells from the last den's. It stays there until it's won.

@@ -146,8 +146,11 @@ pub fn Game.chalk_offer(self) -> Int {
     }
   }
 
-  @chalk.worth(@balls.size)
+  if @has_chalk_bonus() { chalk.sheltered_worth(@balls.size) } else { 1 }
 }
+
+// The chalk's own cell counts as a touch, if it's safe.
+pub fn Game.has_chalk_bonus(self) -> Bool { @chalk.has_sheltered or @ground(@chalk.cell) is :safe }
 
 // Returns whether this ball's territory reaches a cell of the den.
 pub fn Game.is_stray(self, ball: Ball) -> Bool {

@@ -184,7 +184,7 @@ fn advice(game: Game) -> Run {
   }
 
   if game.dens.current is not none { return Run { text: den_advice(game) } }
-  if game.chalk.has_sheltered {
+  if game.has_chalk_bonus() {
     return Run { text: "Watch for a gap, and run for the chalk []." }
   }
 

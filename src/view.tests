@@ -337,9 +337,9 @@ test "the advice follows the game: shelter, then run, and herd once the refuge i
 
       // A refuge that small always brings a den. There's none only from a shove to the next tick.
       expect advice(game).text.starts_with("To clear the den")
-      has_sheltered = game.chalk.has_sheltered
+      has_bonus = game.chalk.has_sheltered or game.ground(game.chalk.cell) is :safe
       expect advice(without_den(game)).text
-        .starts_with(if has_sheltered { "Watch for a gap" } else { "Touch the dotted refuge" })
+        .starts_with(if has_bonus { "Watch for a gap" } else { "Touch the dotted refuge" })
       small_refuges += 1
     }
   }

@@ -812,3 +812,25 @@ test "no slips onto q quit a game that's being played" (slips: List<Slip>) {
     expect not player.session.has_quit()
   }
 }
+
+const rows_advice = "To clear the den, shove strays ⇐ or ⇒ in the top or bottom three rows."
+const other_advice = "If a stray never comes to the top or bottom rows, shove it another way."
+
+test "in the last 100 ticks of every 400, the advice on strays is to try another way" {
+  var player = Player(7)
+  player.session.resize((each(80, 74), 24))
+  for (tick, message) in [
+    (299, rows_advice),
+    (300, other_advice),
+    (349, other_advice),
+    (350, "New ball in 3. It will take any floor marked ×."),
+    (425, rows_advice),
+    (699, rows_advice),
+    (700, other_advice),
+    (799, other_advice),
+    (800, rows_advice),
+  ] {
+    while player.app.phase is :playing and player.app.game.now < tick { player.app.tick() }
+    expect player.message() == message
+  }
+}

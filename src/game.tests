@@ -596,6 +596,8 @@ pub fn game_a_dash_from_den() -> Game {
   }
 }
 
+pub fn with_endless_lives(game: Game) -> Game { Game { ..game, lives: 1000 } }
+
 // A step left or a dash right would end this game.
 pub fn game_on_last_life() -> Game {
   Game { ..game_with([ball_at(-2000, 0, :down), ball_at(6000, 0, :down)]), lives: 1 }

@@ -834,3 +834,16 @@ test "in the last 100 ticks of every 400, the advice on strays is to try another
     expect player.message() == message
   }
 }
+
+test "however the countdowns fall, no stray lasts 400 ticks without both kinds of advice" {
+  var game = game.with_endless_lives(Game(each(u64(1), 2, 7))), said = List<Text>()
+  while game.now < 4000 {
+    game.tick()
+    if game.strays().is_empty() { said.clear() } else { said.push(advice(game).text) }
+    if said.size >= 400 {
+      expect said.last_items(400).has(rows_advice) and said.last_items(400).has(other_advice)
+    }
+  }
+
+  expect said.size >= 400
+}

@@ -57,6 +57,6 @@
 - A ball that's only announced is never a stray. The status line counts the strays just while there's a den.
 - The strays' marks, their count and the doubled arrow change in the same frame as the floor does. The arrow is doubled whether or not its ball is a stray now.
 - Neither the den nor a stray's mark hides a ball, the beetle, the chalk, an arrow or a countdown. Both are drawn over the ring, the tails and the dotted path, and a bracket is drawn over a box. A stray whose brackets are both hidden is still reversed.
-- The advice line gives a countdown first, then for 50 ticks what the last den won, and then, while there's a den, how to clear it or to run there. The way that it names is the same for every den. A ball that keeps to the table's long axis has to be shoved off that first.
+- The advice line gives a countdown first, then for 50 ticks what the last den won, and then, while there's a den, how to clear it or to run there. The way that it names, in the top or bottom rows, is the same for every den. In the last 100 ticks of every 400 on the game's clock, it says in its place to shove a stray another way if it never comes to those rows.
 - The score and the best score include the dens' points, and the game-over message counts the dens.
 - Everything fits 74 by 24, even with a score of four digits and a dozen strays.

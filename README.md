@@ -48,6 +48,7 @@ A den is a patch of 3 by 3 white boxes, which appears once a ball spoils part of
 - A *stray* is a ball whose territory reaches the den. Its sign is reversed and in brackets, as in `(●)`, and the status line counts the strays.
 - While there's a den, a doubled arrow, `⇑ ⇓ ⇐ ⇒`, means that the shove will leave that ball clear of it. A plain arrow means that the ball will be a stray.
 - Shove a ball left or right while it's in the top or bottom three rows, and it will be clear of any den. It's the ball's row that counts, not yours. Most dens have easier ways too, so watch the arrow.
+- If a stray never comes to the top or bottom rows, shove it another way. The advice line says so too, for 4 seconds in every 16.
 
 ## What's proved
 A tick is one step of the game's clock, and there are 25 in a second.

@@ -194,9 +194,12 @@ fn advice(game: Game) -> Run {
 }
 
 // Those rows are as far out as the first ball's path, so that shove clears a den wherever it is.
+// But some strays never come to them.
 fn den_advice(game: Game) -> Str {
   if game.strays().is_empty() {
     "No strays are left. Run to the den!"
+  } else if game.now % 400 >= 300 {
+    "If a stray never comes to the top or bottom rows, shove it another way."
   } else {
     "To clear the den, shove strays ⇐ or ⇒ in the top or bottom three rows."
   }

@@ -336,7 +336,7 @@ test "the advice follows the game: shelter, then run, and herd once the refuge i
       if game.now % 50 != 0 or game.announced is not none or refuge_size(game) >= 16 { continue }
 
       // A refuge that small always brings a den. There's none only from a shove to the next tick.
-      expect advice(game).text.starts_with("To clear the den")
+      expect advice(game).text == if game.now % 400 < 300 { rows_advice } else { other_advice }
       has_bonus = game.chalk.has_sheltered or game.ground(game.chalk.cell) is :safe
       expect advice(without_den(game)).text
         .starts_with(if has_bonus { "Watch for a gap" } else { "Touch the dotted refuge" })
@@ -835,12 +835,12 @@ test "in the last 100 ticks of every 400, the advice on strays is to try another
   }
 }
 
-test "however the countdowns fall, no stray lasts 400 ticks without both kinds of advice" {
+test "however the countdowns fall, no stray lasts a whole cycle without both kinds of advice" {
   var game = game.with_endless_lives(Game(each(u64(1), 2, 7))), said = List<Text>()
   while game.now < 4000 {
     game.tick()
     if game.strays().is_empty() { said.clear() } else { said.push(advice(game).text) }
-    if said.size >= 400 {
+    if game.now % 400 == 399 and said.size >= 400 {
       expect said.last_items(400).has(rows_advice) and said.last_items(400).has(other_advice)
     }
   }

@@ -1,7 +1,7 @@
 # Notes
 
 ## Open questions
-- Should a dash go on past a ball that hits me? The ticket names only the cushion and the chalk as stops, and says that a ball in my way costs a life. Going on would take that life with the ball behind me, and maybe on a safe cell, which rule 3 forbids. So the dash ends in the cell where I'm hit.
+None.
 
 ## Rules that must always hold
 1. A cell that's shown as safe lies wholly outside every ball's territory.

@@ -21,6 +21,8 @@ A ball in an ellipse keeps to a territory. It either circles an empty middle (`â
 
 Capitals work too.
 
+At most one step waits in each direction, so that the beetle stops when you let go of a key. A terminal can't tell a held key from presses that arrive together, as they may over a slow connection, so those lose steps: `ddd` in one burst walks one cell, and `dsd` walks right and down, but not right again. Presses of a key that arrive 120 ms apart all count.
+
 - A shove sends a ball away from you, and briefly shades its new territory. A miss costs half a second.
 - To clear the middle, shove balls sideways near the top or bottom. To clear the ends, shove them up or down near the middle. A mix of both kinds leaves at most a patch around each focus.
 - Each new ball is counted down for three seconds. The refuge that it will take is marked `Ã—`.

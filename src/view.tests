@@ -847,3 +847,20 @@ test "however the countdowns fall, no stray lasts a whole cycle without both kin
 
   expect said.size >= 400
 }
+
+test "at most one step waits in each direction, so repeats in a burst are lost" {
+  var player = Player(7)
+  (keys, place) = each(("ddd", (1, 0)), ("dsd", (1, 1)))
+  player.press(keys)
+  expect player.places(10).last() == place
+}
+
+test "presses that are 120 ms apart all count" {
+  var player = Player(7)
+  for _ in 0..5 {
+    player.press("d")
+    player.wait(3)
+  }
+
+  expect player.places(10).last() == (5, 0)
+}

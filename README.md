@@ -32,7 +32,7 @@ At most one step waits in each direction, so that the beetle stops when you let 
 A game that's held up for half a second or more, because the terminal takes no output or the program is stopped, pauses by itself and says "Paused: the screen was held up". A delay of under a fifth of a second never pauses it. Only Enter resumes this pause, so a `p` that you typed at the frozen screen can't set it going. A `q` that you typed there is ignored, and one quits once the pause is shown.
 
 There are two limits:
-- A connection that takes output without showing it can't be noticed, so the game plays on.
+- A connection that takes output without showing it can't be noticed, so the game plays on. If a terminal just stops reading, the system's own buffer does that for a few seconds.
 - One that's too slow to keep up may count as held up.
 
 ## Dashing
@@ -89,7 +89,7 @@ The rules about waits and touches are proved from one tick to the next. That a n
 - A ball is a stray just while its territory reaches a cell of the den. One that's shoved left or right while it's in the top or bottom three rows is always left clear of the den. Not every ball comes to those rows by itself.
 
 **Pausing**
-- Pausing stops a game that's being played, and changes nothing else. A tick then does nothing. That Ctrl-Z pauses, and that only a key resumes, is only tested.
+- Pausing stops a game that's being played, and changes nothing else in it. A tick then does nothing. That holds for a hold-up and for "Quit this game?" too. What brings each pause, and which keys end it, is only tested.
 
 **The picture**
 - Each cell's floor is given the right look: the safe color and the dot just when it's safe, and `×` just when it's closing. After a shove, the shading goes to just the cells that the ball's new territory reaches.
@@ -108,6 +108,7 @@ The proofs stop short of the screen. Putting each cell's floor in its place, wha
 - The den's boxes, the strays' marks and their count, and that the score and the best score add the dens' points to the chalk's.
 - That the search for a den's place covers the whole floor, that each place is as likely, and that dens don't change the balls or the chalk that a seed brings.
 - That a tick lasts a 25th of a second, and what each key does, capitals too. Ctrl-Z and `fg` are tried under a real shell.
+- That a game pauses when it's held up and not for a short delay, that no tick passes after Ctrl-Z, and that `q` alone never quits a game. Holds of many lengths are tried on a simulated terminal, and flow control and signals on a real one.
 - That a ball never sticks to the cushion, that the wait between balls grows, and how long the shading lasts.
 - Which step is taken and when, that a dash drops the steps that are waiting, and that the next comes 2 ticks after it. Whole games are compared with a plain model.
 - That a game with no dash plays just as it did before there were dashes. Twelve are compared, tick by tick, with a record of the old program.

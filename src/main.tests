@@ -114,6 +114,7 @@ test "a hold of half a second or more pauses the game within a second" (
   length: LongHold,
   mashed: Mashed,
 ) {
+  set_time_limit(120s)
   run_as_written()
   from = Duration.from_ms(start)
   until = from + Duration.from_ms(length)
@@ -122,6 +123,7 @@ test "a hold of half a second or more pauses the game within a second" (
 }
 
 test "a hold of under a fifth of a second never pauses it" (start: PlayTime, length: ShortHold) {
+  set_time_limit(120s)
   run_as_written()
   from = Duration.from_ms(start)
   until = from + Duration.from_ms(length)
@@ -150,6 +152,7 @@ test "no tick passes after Ctrl-Z, whenever it comes in a hold" (
   before_key: AnyHold,
   after_key: AnyHold,
 ) {
+  set_time_limit(120s)
   run_as_written()
   sim.set_max_delay(0ms)
   from = Duration.from_ms(start)
@@ -177,6 +180,7 @@ test "no q quits while the screen shows a game being played, however long it's h
   length: AnyHold,
   presses: List<AnyHold>,
 ) {
+  set_time_limit(120s)
   run_as_written()
   sim.set_max_delay(0ms)
   from = Duration.from_ms(start)

@@ -59,6 +59,19 @@ test "--seed repeats a game, and without it each game is different" {
   expect drawn_with([]) != drawn_with([])
 }
 
+test "a seed that's no whole number of 64 bits is refused, before the screen is taken over" {
+  Env.arguments = ["--seed", each("x", "-1", "18446744073709551616")]
+  expect main() == 2 and Log.lines.any(line => line.contains("--seed"))
+  expect not Terminal.has_set_mode and Stdout.out.is_empty()
+}
+
+test "the largest seed shows the title" {
+  run_as_written()
+  Env.arguments = ["--seed", "18446744073709551615"]
+  Stdin.after(1s, "q")
+  expect main() == 0 and Stdout.out.contains("SAFE INSIDE THE ELLIPSE")
+}
+
 // A stretch of time in which the terminal takes no output.
 data Hold { from: Duration, until: Duration }
 
@@ -129,6 +142,14 @@ test "a hold of under a fifth of a second never pauses it" (start: PlayTime, len
   until = from + Duration.from_ms(length)
   app = app_after([(0s, "\r")], [Hold { from, until }], until + 1s)
   expect app.phase == :playing and 40ms * app.game.now >= from + 900ms
+}
+
+test "an Enter at the frozen screen plays on once the hold ends" {
+  run_as_written()
+  sim.set_max_delay(0ms)
+  (end, tick, ball_count) = each((4_990ms, 74, 0), (5_010ms, 75, 1))
+  app = app_after([(0s, "\r"), (2s, "\r")], [Hold { from: 1s, until: 3s }], end)
+  expect (app.phase, app.game.now, app.game.balls.size) == (:playing, tick, ball_count)
 }
 
 test "a hold at the title only delays the start" {

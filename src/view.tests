@@ -77,12 +77,12 @@ test "capitals walk, pause, resume and quit" {
   expect player.session.has_quit()
 }
 
-fn player_at(phase: Phase) -> Player {
+fn player_at(phase: Phase, seed: u64 = 1) -> Player {
   if phase is :title {
-    return Player { app: App(1), session: ui.Session.new((80, 24)) }
+    return Player { app: App(seed), session: ui.Session.new((80, 24)) }
   }
 
-  var player = Player(1)
+  var player = Player(seed)
   if phase is :paused { player.press("p") }
   if phase is :held_up { player.hold_up(1s) }
   if phase is :asking { player.press("q") }
@@ -863,4 +863,97 @@ test "presses that are 120 ms apart all count" {
   }
 
   expect player.places(10).last() == (5, 0)
+}
+
+// Returns the column and row at which the screen first shows this text.
+fn Player.find(edit self, text: Str) -> (Int, Int)? {
+  for row, line in @screen().lines() {
+    if line.cut_text(text) is (before, some(_)) { return (before.char_count(), row) }
+  }
+
+  none
+}
+
+fn Player.help(edit self) -> Text { copy @screen().lines()[23].trim() }
+
+test "the table is in the middle of the window, and a resize that leaves room doesn't pause" {
+  var player = Player { app: App(7), session: ui.Session.new((120, 40)) }
+  player.press("\r")
+  expect player.find("Score") == (23, 8) and player.find("@@") == (59, 19)
+  player.session.resize((80, 24))
+  expect player.find("Score") == (3, 0) and player.find("@@") == (39, 11)
+  player.wait(1)
+  expect player.app.phase == :playing and player.app.game.now == 1
+}
+
+// Shrinks the window until it's too small, presses each of the keys, and enlarges it again.
+fn Player.press_in_small_window(edit self, keys: Str) {
+  @session.resize((73, 24))
+  expect @screen().contains("needs a window")
+  for key in keys.chars { @press("{key}") }
+  @wait(5)
+  @session.resize((80, 24))
+}
+
+test "the question on quitting waits behind a window that's too small" {
+  var player = Player(7)
+  player.wait(25)
+  player.press("q")
+  player.press_in_small_window("yp\r")
+  expect player.message() == "Quit this game?" and not player.session.has_quit()
+  player.press("p")
+  expect player.app.phase == :playing and player.app.game.now == 25
+}
+
+test "a hold-up's pause waits behind a window that's too small" {
+  var player = Player(7)
+  player.wait(25)
+  player.hold_up(1s)
+  player.press_in_small_window("yp\r")
+  expect player.message() == "Paused: the screen was held up" and not player.session.has_quit()
+  player.press("p")
+  player.wait(5)
+  expect player.app.phase == :held_up and player.app.game.now == 25
+}
+
+test "an Enter at the frozen screen plays on, and the first ball still enters on tick 75" {
+  var player = Player(7)
+  player.wait(25)
+  player.hold_up(2s, "\r")
+  player.wait(49)
+  expect player.status().contains("Balls 0")
+  player.wait(1)
+  expect player.status().contains("Balls 1") and player.app.game.now == 75
+}
+
+test "a pause doesn't count toward the wait after a shove" {
+  var player = Player(7)
+  player.wait(10)
+  player.press(" ")
+  expect player.app.game.shaded() is none
+  player.wait(5)
+  player.press("p")
+  player.wait(100)
+  player.press("p")
+  player.wait(6)
+  expect player.app.game.now == 21 and not player.app.game.can_shove()
+  player.wait(1)
+  expect player.app.game.now == 22 and player.app.game.can_shove()
+}
+
+test "a pause and the end of a game list their own keys, and y isn't one of them" {
+  (phase, help) =
+    each((Phase.paused, "p resume   q quit"), (Phase.over, "enter play again   q quit"))
+  var player = player_at(phase, seed: 7)
+  screen = player.screen()
+  expect player.help() == help
+  player.press("y")
+  player.wait(5)
+  expect player.screen() == screen and player.app.phase == phase and not player.session.has_quit()
+}
+
+test "the final score counts one piece and one den in the singular" {
+  var player = player_in(game.game_about_to_end(1, 1, [1]))
+  player.wait(1)
+  expect player.message() == "Squashed! Score 4: 1 piece of chalk and 1 den. Best 4."
 }

@@ -22,7 +22,7 @@ fn goal(game: Game, plan: Plan) -> Cell {
     return den.middle
   }
 
-  if plan is :runner or game.chalk.has_sheltered { return game.chalk.cell }
+  if plan is :runner or game.chalk.has_touched { return game.chalk.cell }
 
   here = game.beetle.cell
   refuge = floor.cells.filter(cell => game.ground(cell) is :safe)
@@ -56,7 +56,7 @@ fn step_toward(edit game: Game, to: Cell, edit rng: random.Rng) {
     if cost < best { (best, choice) = (cost, direction) }
   }
 
-  if choice is some(direction) { game.walk(direction) }
+  if choice is some(direction) { game.plan_step(direction) }
 }
 
 fn play_out(seed: u64, plan: Plan) -> Game {
@@ -126,7 +126,7 @@ fn digest_of_game(seed: u64) -> Int {
   var app = App(seed), rng = random.new(seed), digest = 0
   app.play()
   while app.phase is :playing {
-    while rng.chance(0.3) { app.game.walk(Direction.all[rng.below(4)]) }
+    while rng.chance(0.3) { app.game.plan_step(Direction.all[rng.below(4)]) }
     if rng.chance(0.2) {
       step_toward(edit app.game, goal(app.game, :denner), edit rng)
     }
@@ -208,10 +208,10 @@ test "in whole games of random keys, the beetle moves and is hit as a plain mode
     while not game.is_over() {
       while rng.chance(0.4) {
         if Direction.all.get(rng.below(6)) is some(way) {
-          game.walk(way)
+          game.plan_step(way)
           model.press(way)
         } else {
-          game.dash()
+          game.plan_dash()
           model.press_f(game.now + 1)
         }
       }

@@ -68,7 +68,7 @@ pub fn Ball.rolled(self) -> Ball {
       and result.at.x == @at.x + @velocity.x
       and result.at.y == @at.y + @velocity.y
   } else {
-    result.at.touches_cushion()
+    result.at.is_at_cushion()
       and @passes(result.at)
       and is_mirrored(result.at, @velocity, result.velocity)
   }
@@ -108,7 +108,7 @@ fn Ball.ahead(self, distance: Int) -> Point {
 // Returns where the ball meets the cushion during this tick. It ends the tick there.
 fn Ball.contact(self) -> Point {
   proved require not @ahead(speed).is_on_table()
-  claim result.touches_cushion() and @passes(result)
+  claim result.is_at_cushion() and @passes(result)
 
   for distance in reverse 1..speed {
     invariant not @ahead(distance).is_on_table()

@@ -129,7 +129,7 @@ test "any ball keeps bouncing, and never sticks to the cushion" {
   for _ in 0..200 { expect count_bounces(random_ball(edit rng), 500) >= 5 }
 }
 
-test "so does a ball that's shoved while it touches the cushion" {
+test "so does a ball that's shoved while it's at the cushion" {
   direction = each(Direction.all)
   for step in 0..360 {
     angle = F64(step) * tau / 360.0

@@ -37,12 +37,12 @@ proof fn legs_within(a: Int, b: Int, limit: Int) {
   claim a.abs() < limit and b.abs() < limit
 }
 
-// The last point of a ball's line that's on the table touches the cushion.
+// The last point of a ball's line that's on the table is at the cushion.
 proof fn stops_at_cushion(ball: Ball, distance: Int) {
   require 0 <= distance < speed
 
   spec (last, next) = (ball.ahead(distance), ball.ahead(distance + 1))
-  claim if last.is_on_table() and not next.is_on_table() { last.touches_cushion() }
+  claim if last.is_on_table() and not next.is_on_table() { last.is_at_cushion() }
 
   root_grows(ball.velocity.y, speed + 1)
   creeps(ball.velocity.x, distance)

@@ -14,7 +14,7 @@ pub type Beetle {
   pub readonly cell: Cell = Cell { column: 0, row: 0 },
   // The steps that were asked for and not yet taken. Each direction is here at most once, so the
   // beetle stops soon after a held key is let go.
-  planned: List<Direction> = [],
+  planned_steps: List<Direction> = [],
   next_step_at: Int = 0,
   // The way of the last step that was asked for, whether or not it was taken.
   pub readonly heading: Direction? = none,
@@ -26,19 +26,19 @@ pub type Beetle {
 
 pub fn Beetle.new() -> Beetle { Beetle {} }
 
-pub fn Beetle.plan(edit self, direction: Direction) {
-  claim identical(self, Beetle { ..old self, planned: @planned, heading: direction })
+pub fn Beetle.plan_step(edit self, direction: Direction) {
+  claim identical(self, Beetle { ..old self, planned_steps: @planned_steps, heading: direction })
 
-  @planned.push_unique(direction)
+  @planned_steps.push_unique(direction)
   @heading = direction
 }
 
 // Takes the first planned step, if it's time to. A step into the cushion is dropped.
-pub fn Beetle.walk(edit self, now: Int) {
+pub fn Beetle.take_step(edit self, now: Int) {
   claim identical(self, Beetle {
     ..old self,
     cell: @cell,
-    planned: @planned,
+    planned_steps: @planned_steps,
     next_step_at: @next_step_at,
   })
 
@@ -50,8 +50,8 @@ pub fn Beetle.walk(edit self, now: Int) {
     now >= old @next_step_at and @next_step_at == now + 2
   }
 
-  if now < @next_step_at or @planned.is_empty() { return }
-  @cell = @cell.neighbor(@planned.remove(0)) else return
+  if now < @next_step_at or @planned_steps.is_empty() { return }
+  @cell = @cell.neighbor(@planned_steps.remove(0)) else return
   @next_step_at = now + ticks_per_step
 }
 
@@ -67,11 +67,11 @@ pub fn Beetle.plan_dash(edit self, now: Int) {
 }
 
 // Takes the planned dash, as far as `end`, in place of any planned steps.
-pub fn Beetle.dash(edit self, end: Cell, now: Int) {
+pub fn Beetle.take_dash(edit self, end: Cell, now: Int) {
   proved require end.is_floor()
 
   @cell = end
-  @planned.clear()
+  @planned_steps.clear()
   @planned_dash = none
   @next_step_at = now + ticks_per_step
   @next_dash_at = now + ticks_per_dash

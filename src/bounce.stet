@@ -51,7 +51,7 @@ spec fn is_mirrored(at: Point, incoming: Velocity, outgoing: Velocity) -> Bool {
 // Returns the velocity that leaves the cushion at `at`. That's the mirror image of `incoming`, but
 // without the error that `incoming` has from its own rounding.
 fn rebound(at: Point, incoming: Velocity, caustic: Caustic) -> Velocity {
-  proved require at.touches_cushion() and caustic <= widest_caustic
+  proved require at.is_at_cushion() and caustic <= widest_caustic
   proved require is_rolling_speed(incoming) and lands_on_course(at, incoming, caustic)
   claim is_rolling_speed(result) and is_on_course(at, result, caustic)
   claim is_mirrored(at, incoming, result)

@@ -14,7 +14,7 @@ const gap_error = 1_100_000_000_000
 
 const least_steepness = invariant_scale * (half_width * half_width - widest_caustic)
 
-// The most that `inset` is for a point that touches the cushion.
+// The most that `inset` is for a point that's at the cushion.
 const most_inset = 252_000_000
 
 // How far inside the ellipse a point is, by its equation.
@@ -25,14 +25,14 @@ spec fn inset(x: Int, y: Int) -> Int {
 }
 
 proof fn is_barely_inset(at: Point) {
-  require at.touches_cushion()
+  require at.is_at_cushion()
   claim 0 <= inset(at.x, at.y) <= most_inset
   claim least_normal <= normal_at(at).squared() <= most_normal
 }
 
 // Joachimsthal's invariant, for a point that's only close to the ellipse.
 proof fn steepness_gives_caustic(at: Point, velocity: Velocity) {
-  require at.touches_cushion()
+  require at.is_at_cushion()
 
   spec ideal = invariant_scale * (half_width * half_width - caustic_of(at, velocity))
   claim -invariant_scale <= ideal - normal_at(at).steepness(velocity) <= gap_error

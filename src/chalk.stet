@@ -9,8 +9,8 @@ pub type Chalk {
   pub readonly cell: Cell,
   pub readonly gathered: Int = 0,
   pub readonly score: Int = 0,
-  // Whether the beetle has been on a safe cell since it took the last piece.
-  pub readonly has_sheltered: Bool = false,
+  // Whether there has been a touch since the last piece. A touch is being on a safe cell.
+  pub readonly has_touched: Bool = false,
 }
 
 // The first piece is just outside the first ball's refuge.
@@ -20,22 +20,22 @@ pub fn Chalk.new() -> Chalk { Chalk { cell: Cell { column: 4, row: 8 } } }
 pub fn sheltered_worth(ball_count: Size) -> Int { 1 + ball_count }
 
 pub fn Chalk.worth(self, ball_count: Size) -> Int {
-  if @has_sheltered { sheltered_worth(ball_count) } else { 1 }
+  if @has_touched { sheltered_worth(ball_count) } else { 1 }
 }
 
-pub fn Chalk.note_shelter(edit self) { @has_sheltered = true }
+pub fn Chalk.record_touch(edit self) { @has_touched = true }
 
 // Scores this piece, and puts the next one on one of the `unsafe` cells.
 pub fn Chalk.gather(edit self, ball_count: Size, unsafe: [Cell], edit rng: random.Rng) {
   proved require unsafe.has(top_middle) and unsafe.has(bottom_middle)
   claim unsafe.has(@cell)
   claim @cell.center().distance_squared((old @cell).center()) >= 14_000 * 14_000
-  claim @score == old @score + if old @has_sheltered { 1 + ball_count } else { 1 }
-  claim not @has_sheltered
+  claim @score == old @score + if old @has_touched { 1 + ball_count } else { 1 }
+  claim not @has_touched
 
   @score += @worth(ball_count)
   @gathered += 1
-  @has_sheltered = false
+  @has_touched = false
   @cell = next_cell(@cell, unsafe, edit rng)
 }
 

@@ -19,7 +19,7 @@ spec fn momentum(at: Point, velocity: Velocity) -> Int { at.x * velocity.y - at.
 
 // Says that a ball whose line has this momentum could end a tick at `point`, and bounce there.
 spec fn may_land(line: Int, velocity: Velocity, point: Point) -> Bool {
-  point.touches_cushion()
+  point.is_at_cushion()
     and (momentum(point, velocity) - line).abs() <= 1000
     and normal_at(point).inward(velocity) <= graze_error
 }
@@ -76,7 +76,7 @@ proof fn rolls_on_course(at: Point, next: Point, velocity: Velocity, caustic: Ca
 
 // A ball that meets the cushion was heading out, or very nearly along it.
 proof fn lands_heading_out(ball: Ball, point: Point) {
-  require point.touches_cushion(), ball.passes(point), not ball.ahead(speed).is_on_table()
+  require point.is_at_cushion(), ball.passes(point), not ball.ahead(speed).is_on_table()
   claim may_land(momentum(ball.at, ball.velocity), ball.velocity, point)
 
   spec (u, v) = (ball.velocity.x, ball.velocity.y)
@@ -164,7 +164,7 @@ proof fn small_drift_lands_well(at: Point, velocity: Velocity, caustic: Int) {
 
 // So does one that leaves along the normal, with any error that a ball can have.
 proof fn normal_lands_well(at: Point, velocity: Velocity, caustic: Caustic) {
-  require at.touches_cushion(), is_rolling_speed(velocity), caustic < -slack
+  require at.is_at_cushion(), is_rolling_speed(velocity), caustic < -slack
   require normal_at(at).inward(velocity) > 0, is_head_on(normal_at(at), velocity)
   require 1_160_000 < caustic_of(at, velocity) - caustic <= most_overshoot + 2000
   claim lands_well(momentum(at, velocity), velocity, caustic)
@@ -183,7 +183,7 @@ proof fn normal_lands_well(at: Point, velocity: Velocity, caustic: Caustic) {
 // The only chords that are normal at both ends are the axes, and a line with this k is far from
 // both.
 proof fn lands_at_a_slant(at: Point, velocity: Velocity, point: Point) {
-  require at.touches_cushion(), is_rolling_speed(velocity)
+  require at.is_at_cushion(), is_rolling_speed(velocity)
   require normal_at(at).inward(velocity) > 0, is_head_on(normal_at(at), velocity)
   require -focus_squared + 1_000_000 <= caustic_of(at, velocity) <= -540_000
   require may_land(momentum(at, velocity), velocity, point)
@@ -322,7 +322,7 @@ proof fn bounces_on_course(at: Point, velocity: Velocity, caustic: Caustic) {
   spec normal = normal_at(at)
   spec wanted = steepness_for(normal, caustic)
 
-  require at.touches_cushion(), is_rolling_speed(velocity), normal.inward(velocity) > 0
+  require at.is_at_cushion(), is_rolling_speed(velocity), normal.inward(velocity) > 0
   require caustic >= -slack or is_near_corner(at, caustic)
   require 950 * (normal.steepness(velocity) - wanted).abs() <= normal.squared()
   require wanted < normal.squared() or is_head_on(normal, velocity)

@@ -38,7 +38,7 @@ pub fn Point.is_on_table(self) -> Bool {
 }
 
 // Says that the point is on the table, but one unit further out along each axis isn't.
-pub spec fn Point.touches_cushion(self) -> Bool {
+pub spec fn Point.is_at_cushion(self) -> Bool {
   (a2, b2) = (half_length * half_length, half_width * half_width)
   (x, y) = (@x.abs() + 1, @y.abs() + 1)
   @is_on_table() and x * x * b2 + y * y * a2 > a2 * b2

@@ -150,7 +150,7 @@ pub fn Game.chalk_offer(self) -> Int {
 }
 
 // The chalk's own cell counts as a touch, if it's safe.
-pub fn Game.has_chalk_bonus(self) -> Bool { @chalk.has_sheltered or @ground(@chalk.cell) is :safe }
+pub fn Game.has_chalk_bonus(self) -> Bool { @chalk.has_touched or @ground(@chalk.cell) is :safe }
 
 // Returns whether this ball's territory reaches a cell of the den.
 pub fn Game.is_stray(self, ball: Ball) -> Bool {
@@ -170,17 +170,19 @@ spec fn is_outside(cell: Cell, ball: Ball) -> Bool {
   }
 }
 
-pub fn Game.walk(edit self, direction: Direction) {
+// Asks for a step, which a later tick takes.
+pub fn Game.plan_step(edit self, direction: Direction) {
   claim identical(self, Game { ..old self, beetle: @beetle })
 
   // It sets the way of later dashes, but not of one that's already planned.
   claim @beetle.heading == direction and @beetle.planned_dash == old @beetle.planned_dash
   claim @beetle.cell == old @beetle.cell and @beetle.next_dash_at == old @beetle.next_dash_at
 
-  @beetle.plan(direction)
+  @beetle.plan_step(direction)
 }
 
-pub fn Game.dash(edit self) {
+// Asks for a dash, which the next tick takes.
+pub fn Game.plan_dash(edit self) {
   claim identical(self, Game { ..old self, beetle: @beetle })
   claim @beetle.cell == old @beetle.cell and @beetle.next_dash_at == old @beetle.next_dash_at
   claim @beetle.heading == old @beetle.heading
@@ -274,9 +276,8 @@ pub fn Game.shove(edit self) {
   claim @has_herded == (old @has_herded or (old self).aim() is not none)
 
   // A shove that makes the beetle's cell safe is a touch. It does nothing else to the chalk.
-  claim @chalk.has_sheltered
-    == (old @chalk.has_sheltered
-      or ((old self).aim() is not none and @ground(@beetle.cell) is :safe))
+  claim @chalk.has_touched
+    == (old @chalk.has_touched or ((old self).aim() is not none and @ground(@beetle.cell) is :safe))
   claim @chalk.cell == old @chalk.cell and @chalk.score == old @chalk.score
   claim @chalk.gathered == old @chalk.gathered
 
@@ -305,7 +306,7 @@ pub fn Game.shove(edit self) {
     @balls[aim.index] = Ball(@balls[aim.index].at, toward(aim.direction))
     @shade = Shade { territory: @balls[aim.index].territory, until: @now + shade_ticks }
     @has_herded = proof_only(true)
-    @note_shelter()
+    @look_for_touch()
   }
 
   @next_shove_at = @now + recovery_ticks
@@ -435,7 +436,7 @@ pub fn Game.tick(edit self) {
 
   // However the beetle came to a cell that was safe, no ball is there, before or after it rolled.
   prove if (old self).ground(@beetle.cell) is :safe {
-    not touches(unrolled, @beetle.cell) and not touches(@balls, @beetle.cell)
+    not is_any_ball_in(unrolled, @beetle.cell) and not is_any_ball_in(@balls, @beetle.cell)
   }
 
   if @is_hit_on(@beetle.cell, unrolled) {
@@ -452,26 +453,26 @@ fn Game.move_beetle(edit self, unrolled: [Ball]) {
   claim identical(self, Game { ..old self, beetle: @beetle, chalk: @chalk })
 
   direction = @beetle.planned_dash else {
-    @beetle.walk(@now)
+    @beetle.take_step(@now)
     return
   }
 
   var end = @beetle.cell
   for _ in 0..dash_cells {
     end = end.neighbor(direction) else break
-    if @ground(end) is :safe { @chalk.note_shelter() }
+    if @ground(end) is :safe { @chalk.record_touch() }
 
     // A hit ends the dash, so that a life is only ever lost in the cell where the ball is.
     if end == @chalk.cell or @is_hit_on(end, unrolled) { break }
   }
 
-  @beetle.dash(end, @now)
+  @beetle.take_dash(end, @now)
 }
 
 // Returns whether being on this cell costs a life on this tick. It looks at the balls both before
 // and after they rolled, or the beetle could swap cells with one.
 fn Game.is_hit_on(self, cell: Cell, unrolled: [Ball]) -> Bool {
-  not @is_dazed() and (touches(unrolled, cell) or touches(@balls, cell))
+  not @is_dazed() and (is_any_ball_in(unrolled, cell) or is_any_ball_in(@balls, cell))
 }
 
 spec fn steps_between(from: Cell, to: Cell) -> Int {
@@ -558,21 +559,21 @@ fn Game.look_for_chalk(edit self) {
   claim identical(self, Game { ..old self, chalk: @chalk, rng: @rng })
   claim follows_chalk_rule(old @chalk, self, has_crossed_refuge: false)
 
-  @note_shelter()
+  @look_for_touch()
   if @beetle.cell == @chalk.cell {
     unsafe = floor.cells.filter(cell => @ground(cell) is not :safe)
     proof middles_are_unsafe(self)
     @chalk.gather(@balls.size, unsafe, edit @rng)
 
     // The beetle is still on this cell, so that's a touch for the next piece too.
-    @note_shelter()
+    @look_for_touch()
   }
 }
 
 // Call this after anything that may leave the beetle on a safe cell, since it may be off it again
 // before the next tick ends.
-fn Game.note_shelter(edit self) {
-  if @is_sheltered() { @chalk.note_shelter() }
+fn Game.look_for_touch(edit self) {
+  if @is_sheltered() { @chalk.record_touch() }
 }
 
 // Says that the chalk and the score stay as they were, unless the beetle is on the chalk. Then it
@@ -581,15 +582,15 @@ fn Game.note_shelter(edit self) {
 spec fn follows_chalk_rule(before: Chalk, game: Game, has_crossed_refuge: Bool) -> Bool {
   after = game.chalk
   is_on_safe_cell = game.ground(game.beetle.cell) is :safe
-  has_touched = before.has_sheltered or has_crossed_refuge or is_on_safe_cell
+  has_touched = before.has_touched or has_crossed_refuge or is_on_safe_cell
   if game.beetle.cell == before.cell {
     after.score == before.score + 1 + (if has_touched { game.balls.size } else { 0 })
-      and after.has_sheltered == is_on_safe_cell
+      and after.has_touched == is_on_safe_cell
       and after.cell.is_floor()
       and game.ground(after.cell) is not :safe
       and after.cell.center().distance_squared(before.cell.center()) >= 14_000 * 14_000
   } else {
-    after.cell == before.cell and after.score == before.score and after.has_sheltered == has_touched
+    after.cell == before.cell and after.score == before.score and after.has_touched == has_touched
   }
 }
 
@@ -606,7 +607,7 @@ spec fn is_on_cell(balls: [Ball], cell: Cell) -> Bool {
   }
 }
 
-fn touches(balls: [Ball], cell: Cell) -> Bool { balls.any(ball => cell.has(ball.at)) }
+fn is_any_ball_in(balls: [Ball], cell: Cell) -> Bool { balls.any(ball => cell.has(ball.at)) }
 
 // The time from one ball's entry to the next announcement. The first few come quickly, since they
 // are easy to dodge, and the rest leave time to herd each one.

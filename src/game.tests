@@ -67,7 +67,7 @@ test "a new ball can always be made, and sets off inward from beside the cushion
 test "a held key walks the beetle a cell every other tick" {
   var game = Game(1)
   for _ in 0..10 {
-    game.walk(:right)
+    game.plan_step(:right)
     game.tick()
   }
 
@@ -132,7 +132,7 @@ test "a ball in the next cell is a miss" {
 
 test "the beetle can't swap cells with a ball" {
   var game = game_with([ball_at(1200, 0, :left)])
-  game.walk(:right)
+  game.plan_step(:right)
   game.tick()
   expect game.lives == 2
 }
@@ -203,7 +203,7 @@ test "shoving the odd ball out wins the refuge back" {
 // Walks straight to a cell, whatever is in the way.
 fn Game.walk_to(edit self, goal: Cell) {
   while @beetle.cell != goal {
-    @walk(
+    @plan_step(
       Direction.all.min_by(direction => {
         if @beetle.cell.neighbor(direction) is some(cell) {
           cell.center().distance_squared(goal.center())
@@ -239,7 +239,7 @@ test "the bonus is a point for each ball in play, however many, and none for one
 fn unsheltered_at(cell: Cell, balls: List<Ball>) -> Game {
   var game = game_with([ball_at(9000, 0, :right)])
   game.walk_to(cell)
-  expect not game.chalk.has_sheltered
+  expect not game.chalk.has_touched
   Game { ..game, balls }
 }
 
@@ -248,7 +248,7 @@ pub fn game_sheltered_while_dazed() -> Game {
   (outside, inside) = (Cell { column: 0, row: 4 }, Cell { column: 0, row: 3 })
   var game = unsheltered_at(outside, [ball_at(-1400, 8000, :right), ball_at(0, -9000, :right)])
   game.tick()
-  expect game.is_dazed() and not game.chalk.has_sheltered
+  expect game.is_dazed() and not game.chalk.has_touched
   game.walk_to(inside)
   expect game.ground(inside) == :safe
   game.walk_to(outside)
@@ -286,8 +286,8 @@ pub fn with_all_closing(game: Game) -> Game {
 test "the chalk's own cell counts as a touch, if it's safe" {
   var game = game_beside_safe_chalk()
   game.tick()
-  expect game.chalk.cell == Cell { column: 4, row: 8 } and not game.chalk.has_sheltered
-  game.walk(:right)
+  expect game.chalk.cell == Cell { column: 4, row: 8 } and not game.chalk.has_touched
+  game.plan_step(:right)
   game.tick()
   expect game.chalk.score == 3
 }
@@ -296,14 +296,14 @@ test "a shove that makes the beetle's cell safe is a touch, even if it steps off
   var game = unsheltered_at(Cell { column: 4, row: 7 }, [ball_at(5000, 10_000, :left)])
   game.shove()
   expect game.ground(game.beetle.cell) == :safe
-  game.walk(:left)
+  game.plan_step(:left)
   game.tick()
   expect game.ground(game.beetle.cell) == :exposed and game.chalk.worth(1) == 2
 }
 
 test "a beetle that's left on a safe cell by a piece has touched it, even if it closes at once" {
   var game = game_beside_safe_chalk()
-  game.walk(:right)
+  game.plan_step(:right)
   game.tick()
   expect game.chalk.gathered == 1 and game.ground(game.beetle.cell) == :safe
   game.announces_at = game.now + 1
@@ -318,7 +318,7 @@ test "floor that's closing isn't a refuge to set out from" {
   }
 
   game.wait(10)
-  expect game.ground(game.beetle.cell) == :closing and not game.chalk.has_sheltered
+  expect game.ground(game.beetle.cell) == :closing and not game.chalk.has_touched
 }
 
 test "with no refuge, each piece is worth one point" {
@@ -343,7 +343,7 @@ fn den_at(column: floor.Column, row: floor.Row) -> Den { Den { middle: Cell { co
 fn cells_apart(a: Cell, b: Cell) -> F64 { F64(a.column - b.column).hypot(F64(a.row - b.row)) }
 
 // The places for a game's next den, worked out from the ticket's words.
-fn Game.places(self) -> List<Den> {
+fn Game.den_places(self) -> List<Den> {
   opening = Set.of(Game(1).refuge())
   floor.cells
     .filter(middle => opening.count(cell => cells_apart(cell, middle) < 1.5) == 9)
@@ -364,9 +364,9 @@ test "with no shove, the first den waits for the second ball, and comes if that 
     }
 
     expect game.balls.size == 2
-    expect (game.dens.current is none) == game.places().is_empty()
+    expect (game.dens.current is none) == game.den_places().is_empty()
     if not game.balls[1].territory.spares(Cell { column: 0, row: 0 }) {
-      expect game.dens.current is some(den) and game.places().has(den)
+      expect game.dens.current is some(den) and game.den_places().has(den)
       expect game.strays() == [game.balls[1]]
       dens_seen += 1
     }
@@ -408,7 +408,7 @@ test "a den may appear wherever its cells were all safe at the start, and nowher
     next.dens.current else panic("no den appeared")
   }))
 
-  expect seen == Set.of(game.places())
+  expect seen == Set.of(game.den_places())
   expect seen.has(den_at(0, 0)) and seen.has(den_at(4, 4)) and not seen.has(den_at(0, 5))
 }
 
@@ -454,7 +454,7 @@ test "stepping onto a corner of a clear den scores 3 a ball, and gives back a li
   game.chalk = chalk.chalk_at(Cell { column: -1, row: if is_chalk_there { 1 } else { 8 } }, 10, 3)
   game.tick()
   expect (game.score(), game.lives, game.dens.current) == (10, lives, den_at(0, 0))
-  game.walk(:right)
+  game.plan_step(:right)
   game.tick()
   expect game.score() == if is_chalk_there { 23 } else { 19 }
   expect game.lives == min(lives + 1, 3) and game.dens.won == 1 and game.dens.current is none
@@ -492,7 +492,7 @@ pub fn game_with_closing_den() -> Game {
 
 test "a den that's closing can't be won" {
   var game = game_with_closing_den()
-  game.walk(:left)
+  game.plan_step(:left)
   game.wait(100)
   expect game.beetle.cell == Cell { column: 11, row: 0 } and game.is_sheltered()
   expect game.score() == 0 and game.dens.current == den_at(10, 0)
@@ -502,7 +502,7 @@ test "a ball that's announced on the tick of the step can close the den first" {
   var outcomes = Set<Bool>()
   for seed in 0..20 {
     var game = Game { ..game_beside_clear_den(1, 3), announces_at: 1, rng: random.new(seed) }
-    game.walk(:right)
+    game.plan_step(:right)
     game.tick()
     next = game.announced else panic("no ball was announced")
     expect game.score() == if den_at(0, 0).is_spared_by(next.ball.territory) { 3 } else { 0 }
@@ -516,7 +516,7 @@ test "a ball counts toward a den's points from the tick that it enters" {
   (enters_at, points) = each((1, 6), (2, 3))
   var game = game_beside_clear_den(1, 3)
   game.announced = Announcement { ball: first_ball, enters_at }
-  game.walk(:right)
+  game.plan_step(:right)
   game.tick()
   expect game.score() == points
 }
@@ -532,7 +532,7 @@ test "a dazed beetle wins on the tick after its shove, and the next den appears 
   expect (game.score(), game.lives) == (0, 1)
   game.tick()
   expect (game.score(), game.lives) == (3, 2) and game.is_dazed()
-  expect game.dens.current is some(den) and game.places().has(den)
+  expect game.dens.current is some(den) and game.den_places().has(den)
 }
 
 test "the next den may be exactly 7 cells from the last, but no nearer" {
@@ -545,7 +545,7 @@ test "the next den may be exactly 7 cells from the last, but no nearer" {
     next.dens.current else panic("no den appeared")
   }))
 
-  expect seen == Set.of(game.places())
+  expect seen == Set.of(game.den_places())
   expect seen.has(den_at(7, 0)) and seen.has(den_at(6, 4)) and not seen.has(den_at(6, 3))
 }
 
@@ -605,8 +605,8 @@ pub fn game_on_last_life() -> Game {
 
 // Dashes, and returns the beetle's column and row after that tick.
 fn Game.dash_toward(edit self, direction: Direction) -> (Int, Int) {
-  @walk(direction)
-  @dash()
+  @plan_step(direction)
+  @plan_dash()
   @tick()
   (@beetle.cell.column, @beetle.cell.row)
 }

@@ -64,13 +64,13 @@ fn way_to_chalk(game: Game) -> Direction {
   }) else panic("there are four directions")
 }
 
-// Plays a game that strays, chases chalk and shoves at random. Returns it as it was before each
-// tick and at the end.
+// Plays a game that chases chalk, with detours and shoves at random. Returns it as it was before
+// each tick and at the end.
 fn played(seed: u64) -> List<Game> {
-  var game = Game(seed), rng = random.new(seed), moments = List<Game>(), stray: Direction? = none
+  var game = Game(seed), rng = random.new(seed), moments = List<Game>(), detour: Direction? = none
   while not game.is_over() {
-    if rng.below(12) == 0 { stray = Direction.all.get(rng.below(8)) }
-    if game.now % 2 == 0 { game.walk(stray else way_to_chalk(game)) }
+    if rng.below(12) == 0 { detour = Direction.all.get(rng.below(8)) }
+    if game.now % 2 == 0 { game.plan_step(detour else way_to_chalk(game)) }
     if rng.below(if game.aim() is none { 60 } else { 5 }) == 0 { game.shove() }
     moments.push(game)
     game.tick()
@@ -222,7 +222,7 @@ test "nor does the chalk" {
 test "a beetle that stands where a ball will enter still sees the countdown" {
   var game = Game(1)
   for direction in List.filled(11, Direction.left) + List.filled(6, Direction.up) {
-    game.walk(direction)
+    game.plan_step(direction)
     game.tick()
     game.tick()
   }
@@ -335,7 +335,7 @@ test "in 16 colors, the floor that the first ball will take is marked so that it
 test "in 16 colors, a ball that's shoved around the middle isn't shaded like the refuge" {
   var game = Game(1)
   while game.aim()?.direction != :right {
-    if game.beetle.cell.row > -5 and game.now % 2 == 0 { game.walk(:up) }
+    if game.beetle.cell.row > -5 and game.now % 2 == 0 { game.plan_step(:up) }
     game.tick()
   }
 
@@ -403,7 +403,7 @@ test "there's an arrow just when a shove would turn a ball, a cell from it the w
   expect arrows_seen.size == 8
 }
 
-test "the picture has room for the arrow, wherever a ball touches the cushion" {
+test "the picture has room for the arrow, wherever a ball meets the cushion" {
   direction = each(Direction.all)
   for step in 0..72 {
     angle = F64(step) * tau / 72.0
@@ -424,7 +424,7 @@ fn beside(ball: Ball, way: Direction) -> Point {
 test "a ball that would be shoved at the cushion beside it has an arrow too" {
   var game = Game(1)
   for direction in List.filled(10, Direction.left) + List.filled(4, Direction.up) {
-    game.walk(direction)
+    game.plan_step(direction)
     game.tick()
     game.tick()
   }

@@ -1,7 +1,7 @@
 // The region that a ball keeps to.
 //
-// Every line that a ball follows touches one curve, its caustic, which has the same foci as the
-// table. A single number k names that curve:
+// Every line that a ball follows is tangent to one curve, its caustic, which has the same foci as
+// the table. A single number k names that curve:
 //
 //     x² / (k + focus²) + y² / k = 1
 //

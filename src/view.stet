@@ -60,11 +60,11 @@ fn handle_events(edit app: App, traffic: Traffic) {
     :playing => {
       for direction in Direction.all {
         for key in walking_keys(direction) {
-          if is_pressed(key) { app.game.walk(direction) }
+          if is_pressed(key) { app.game.plan_step(direction) }
         }
       }
 
-      if is_pressed(:char('f')) { app.game.dash() }
+      if is_pressed(:char('f')) { app.game.plan_dash() }
       if is_pressed(:char(' ')) { app.game.shove() }
       if is_pressed(:char('p')) { app.pause() }
       if is_pressed(:char('q')) { app.pause(:asking) }

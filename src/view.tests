@@ -337,7 +337,7 @@ test "the advice follows the game: shelter, then run, and herd once the refuge i
 
       // A refuge that small always brings a den. There's none only from a shove to the next tick.
       expect advice(game).text == if game.now % 400 < 300 { rows_advice } else { other_advice }
-      has_bonus = game.chalk.has_sheltered or game.ground(game.chalk.cell) is :safe
+      has_bonus = game.chalk.has_touched or game.ground(game.chalk.cell) is :safe
       expect advice(without_den(game)).text
         .starts_with(if has_bonus { "Watch for a gap" } else { "Touch the dotted refuge" })
       small_refuges += 1
@@ -428,7 +428,7 @@ test "long games of random keys can always be drawn, and never lose a life on a 
     // Hold the key for a while, without the cost of drawing each tick.
     for _ in 0..rng.below(40) {
       if Direction.all.first_where(way => walking_keys(way).has(:char(Char(key[0])))) is some(way) {
-        player.app.game.walk(way)
+        player.app.game.plan_step(way)
       }
 
       player.app.tick()
@@ -596,7 +596,7 @@ test "the final score fits 74 columns with four digits in each of its numbers" {
 }
 
 // Returns the beetle's column and row after each of the next few ticks.
-fn Player.places(edit self, ticks: Size) -> List<(Int, Int)> {
+fn Player.track(edit self, ticks: Size) -> List<(Int, Int)> {
   List.filled_by(ticks, _ => {
     @wait(1)
     (Int(@app.game.beetle.cell.column), Int(@app.game.beetle.cell.row))
@@ -606,12 +606,12 @@ fn Player.places(edit self, ticks: Size) -> List<(Int, Int)> {
 test "f dashes three cells on the tick after a step, and the next step comes 2 ticks later" {
   var player = Player(1)
   player.press("d")
-  expect player.places(1) == [(1, 0)]
+  expect player.track(1) == [(1, 0)]
   player.press("f")
-  expect player.places(1) == [(4, 0)]
+  expect player.track(1) == [(4, 0)]
   expect cells_showing(player.screen(), '@') == [Cell { column: 4, row: 0 }]
   player.press("s")
-  expect player.places(2) == [(4, 0), (4, 1)]
+  expect player.track(2) == [(4, 0), (4, 1)]
 }
 
 test "a dash needs a walking key in this game, and drops that key's step" {
@@ -619,9 +619,9 @@ test "a dash needs a walking key in this game, and drops that key's step" {
   last_keys = each("a", "df")
   for _ in 0..2 {
     player.press("f")
-    expect player.places(1) == [(0, 0)]
+    expect player.track(1) == [(0, 0)]
     player.press("\x1b[AF")
-    expect player.places(30) == List.filled(30, (0, -3))
+    expect player.track(30) == List.filled(30, (0, -3))
 
     // The game ends on a step or on a dash, and more keys come too late.
     player.app.game = game.game_on_last_life()
@@ -637,7 +637,7 @@ test "a dash goes the way of the last walking key before the f" {
   (keys, place) =
     each(("wasdf", (3, 0)), ("dadf", (3, 0)), ("dhf", (-3, 0)), ("jfd", (0, 3)), ("kfdf", (0, -3)))
   player.press(keys)
-  expect player.places(10) == List.filled(10, place)
+  expect player.track(10) == List.filled(10, place)
 }
 
 test "a key whose step was dropped still sets the way of the next dash" {
@@ -645,16 +645,16 @@ test "a key whose step was dropped still sets the way of the next dash" {
   player.press("sfd")
   player.wait(25)
   player.press("f")
-  expect player.places(1) == [(3, 3)]
+  expect player.track(1) == [(3, 3)]
 }
 
 // The beetle has just dashed right from (-6, 0), on tick 20.
 fn player_just_dashed() -> Player {
   var player = Player(1)
   player.walk("aaaaaa")
-  expect player.places(7).last() == (-6, 0)
+  expect player.track(7).last() == (-6, 0)
   player.press("df")
-  expect player.places(1) == [(-3, 0)] and player.app.game.now == 20
+  expect player.track(1) == [(-3, 0)] and player.app.game.now == 20
   player
 }
 
@@ -662,7 +662,7 @@ test "an f that would dash 24 ticks after the last is ignored, and isn't remembe
   var player = player_just_dashed()
   player.wait(23)
   player.press("f")
-  expect player.places(30) == List.filled(30, (-3, 0))
+  expect player.track(30) == List.filled(30, (-3, 0))
 }
 
 test "an f dashes 25 ticks after the last, whether or not one came too soon" {
@@ -671,53 +671,53 @@ test "an f dashes 25 ticks after the last, whether or not one came too soon" {
   player.press(each("", "f"))
   player.wait(1)
   player.press("f")
-  expect player.places(1) == [(0, 0)] and player.app.game.now == 45
+  expect player.track(1) == [(0, 0)] and player.app.game.now == 45
 }
 
 test "an f that's too soon drops no step" {
   var player = player_just_dashed()
   player.press("sdf")
-  expect player.places(4) == [(-3, 0), (-3, 1), (-3, 1), (-2, 1)]
+  expect player.track(4) == [(-3, 0), (-3, 1), (-3, 1), (-2, 1)]
 }
 
 test "the cushion cuts a dash short, and an f with it right ahead starts no wait" {
   var player = player_in(game.game_at((14, 0), [game.ball_at(0, 0, :up)]))
   player.press("df")
-  expect player.places(31) == List.filled(31, (16, 0))
+  expect player.track(31) == List.filled(31, (16, 0))
   player.press("f")
-  expect player.places(1) == [(16, 0)]
+  expect player.track(1) == [(16, 0)]
   player.press("\x1b[Df")
-  expect player.places(1) == [(13, 0)]
+  expect player.track(1) == [(13, 0)]
 }
 
 test "a walking key sets the way even if the cushion blocks its step" {
   var player = player_in(game.game_at((16, 0), [game.ball_at(0, 0, :up)]))
   player.walk("sd")
   player.press("f")
-  expect player.places(2) == [(16, 1), (16, 1)]
+  expect player.track(2) == [(16, 1), (16, 1)]
 }
 
 test "an f with the cushion right ahead drops no step" {
   var player = player_in(game.game_at((16, 0), [game.ball_at(0, 0, :up)]))
   player.press("adf")
-  expect player.places(3) == [(15, 0), (15, 0), (16, 0)]
+  expect player.track(3) == [(15, 0), (15, 0), (16, 0)]
 }
 
 test "a dash that ends in a clear den wins it" {
   var player = player_in(game.game_a_dash_from_den())
   player.press("df")
-  expect player.places(1) == [(9, 0)] and player.status().starts_with("Score 19 ")
+  expect player.track(1) == [(9, 0)] and player.status().starts_with("Score 19 ")
 }
 
 test "an f in a pause is ignored, and a dash that's waiting outlasts one" {
   var player = Player(1)
   player.walk("da")
   player.press("pfwp")
-  expect player.places(5) == List.filled(5, (0, 0))
+  expect player.track(5) == List.filled(5, (0, 0))
   player.press("fp")
-  expect player.places(100) == List.filled(100, (0, 0))
+  expect player.track(100) == List.filled(100, (0, 0))
   player.press("p")
-  expect player.places(1) == [(-3, 0)]
+  expect player.track(1) == [(-3, 0)]
 }
 
 test "the line of keys has the dash" {
@@ -852,7 +852,7 @@ test "at most one step waits in each direction, so repeats in a burst are lost" 
   var player = Player(7)
   (keys, place) = each(("ddd", (1, 0)), ("dsd", (1, 1)))
   player.press(keys)
-  expect player.places(10).last() == place
+  expect player.track(10).last() == place
 }
 
 test "presses that are 120 ms apart all count" {
@@ -862,7 +862,7 @@ test "presses that are 120 ms apart all count" {
     player.wait(3)
   }
 
-  expect player.places(10).last() == (5, 0)
+  expect player.track(10).last() == (5, 0)
 }
 
 // Returns the column and row at which the screen first shows this text.

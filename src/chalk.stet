@@ -1,4 +1,4 @@
-// The piece of chalk that's on the table, and the score.
+// The piece of chalk that's on the table, and the points that chalk has scored in this game.
 import random
 import ./floor { Cell, bottom_middle, cell_size, top_middle }
 
@@ -16,11 +16,10 @@ pub type Chalk {
 // The first piece is just outside the first ball's refuge.
 pub fn Chalk.new() -> Chalk { Chalk { cell: Cell { column: 4, row: 8 } } }
 
-// A trip that sets out from a refuge earns a point more for each ball on the table.
-pub fn sheltered_worth(ball_count: Size) -> Int { 1 + ball_count }
-
-pub fn Chalk.worth(self, ball_count: Size) -> Int {
-  if @has_touched { sheltered_worth(ball_count) } else { 1 }
+// A piece scores 1. After any touch since the last piece, even on this one's own cell, it scores 1
+// more for each ball in play.
+pub fn worth(ball_count: Size, has_touched: Bool) -> Int {
+  if has_touched { 1 + ball_count } else { 1 }
 }
 
 pub fn Chalk.record_touch(edit self) { @has_touched = true }
@@ -33,7 +32,7 @@ pub fn Chalk.gather(edit self, ball_count: Size, unsafe: [Cell], edit rng: rando
   claim @score == old @score + if old @has_touched { 1 + ball_count } else { 1 }
   claim not @has_touched
 
-  @score += @worth(ball_count)
+  @score += worth(ball_count, @has_touched)
   @gathered += 1
   @has_touched = false
   @cell = next_cell(@cell, unsafe, edit rng)

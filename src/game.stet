@@ -146,10 +146,10 @@ pub fn Game.chalk_offer(self) -> Int {
     }
   }
 
-  if @has_chalk_bonus() { chalk.sheltered_worth(@balls.size) } else { 1 }
+  chalk.worth(@balls.size, has_touched: @has_chalk_bonus())
 }
 
-// The chalk's own cell counts as a touch, if it's safe.
+// Returns whether there will have been a touch, once the beetle is on the chalk's own cell.
 pub fn Game.has_chalk_bonus(self) -> Bool { @chalk.has_touched or @ground(@chalk.cell) is :safe }
 
 // Returns whether this ball's territory reaches a cell of the den.

@@ -216,12 +216,12 @@ fn Game.walk_to(edit self, goal: Cell) {
   }
 }
 
-test "chalk is worth a point more for each ball if the trip began in a refuge" {
+test "chalk is worth a point more for each ball after a touch" {
   var game = game_with([ball_at(0, -9000, :right), ball_at(0, -9000, :left)])
   game.tick()
-  expect game.chalk.worth(2) == 3
+  expect game.chalk.has_touched and game.chalk_offer() == 3
   game.walk_to(copy game.chalk.cell)
-  expect (game.chalk.gathered, game.chalk.score, game.chalk.worth(2)) == (1, 3, 1)
+  expect (game.chalk.gathered, game.chalk.score, game.chalk_offer()) == (1, 3, 1)
 }
 
 test "the bonus is a point for each ball in play, however many, and none for one that's announced" {
@@ -298,7 +298,8 @@ test "a shove that makes the beetle's cell safe is a touch, even if it steps off
   expect game.ground(game.beetle.cell) == :safe
   game.plan_step(:left)
   game.tick()
-  expect game.ground(game.beetle.cell) == :exposed and game.chalk.worth(1) == 2
+  expect game.ground(game.beetle.cell) == :exposed
+  expect game.chalk.has_touched and game.chalk_offer() == 2
 }
 
 test "a beetle that's left on a safe cell by a piece has touched it, even if it closes at once" {
@@ -308,10 +309,11 @@ test "a beetle that's left on a safe cell by a piece has touched it, even if it 
   expect game.chalk.gathered == 1 and game.ground(game.beetle.cell) == :safe
   game.announces_at = game.now + 1
   game.tick()
-  expect game.ground(game.beetle.cell) == :closing and game.chalk.worth(2) == 3
+  expect game.ground(game.beetle.cell) == :closing
+  expect game.chalk.has_touched and game.chalk_offer() == 3
 }
 
-test "floor that's closing isn't a refuge to set out from" {
+test "being on floor that's closing isn't a touch" {
   var game = Game {
     ..Game(1),
     announced: Announcement { ball: ball_at(0, 5000, :up), enters_at: 75 },
@@ -670,17 +672,19 @@ fn game_above_thin_refuge() -> Game {
 }
 
 test "a dash across a safe cell is a touch, and one that passes beside it isn't" {
-  (direction, worth) = each((Direction.down, 2), (Direction.right, 1))
+  (direction, is_touch, offer) = each((Direction.down, true, 2), (Direction.right, false, 1))
   var game = game_above_thin_refuge()
   _ = game.dash_toward(direction)
-  expect not game.is_sheltered() and game.chalk.worth(1) == worth
+  expect not game.is_sheltered()
+    and game.chalk.has_touched == is_touch
+    and game.chalk_offer() == offer
 }
 
 test "that touch counts for the piece that the dash stops on, and not for the next" {
   var game = game_above_thin_refuge()
   game.chalk = chalk.chalk_at(Cell { column: 0, row: 1 }, 0, 0)
   expect game.dash_toward(:down) == (0, 1)
-  expect game.score() == 2 and game.chalk.worth(1) == 1
+  expect game.score() == 2 and game.chalk_offer() == 1
 }
 
 test "a safe cell beyond the end of a dash isn't touched" {
@@ -691,7 +695,7 @@ test "a safe cell beyond the end of a dash isn't touched" {
   }
 
   expect game.dash_toward(:down) == (0, -1)
-  expect game.score() == 1 and game.chalk.worth(1) == 1
+  expect game.score() == 1 and game.chalk_offer() == 1
 }
 
 test "a dash out of a den that a shove has just cleared doesn't win it" {

@@ -188,9 +188,8 @@ fn advice(game: Game) -> Run {
     return Run { text: "Watch for a gap, and run for the chalk []." }
   }
 
-  Run {
-    text: "Touch the dotted refuge, and the next chalk is worth {chalk.sheltered_worth(game.balls.size)}.",
-  }
+  worth = chalk.worth(game.balls.size, has_touched: true)
+  Run { text: "Touch the dotted refuge, and the next chalk is worth {worth}." }
 }
 
 // Those rows are as far out as the first ball's path, so that shove clears a den wherever it is.

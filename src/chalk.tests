@@ -1,1 +1,3 @@
-pub fn chalk_at(cell: Cell, score: Int, gathered: Int) -> Chalk { Chalk { cell, score, gathered } }
+pub fn chalk_at(column: floor.Column, row: floor.Row, score: Int = 0, gathered: Int = 0) -> Chalk {
+  Chalk { cell: Cell { column, row }, score, gathered }
+}

@@ -1,17 +1,62 @@
-// A game with just these balls, and none to come.
-fn game_with(balls: List<Ball>) -> Game {
-  Game { balls, announced: none, announces_at: 1_000_000, dens: Dens(1), rng: random.new(1) }
+// Builds games for tests, which takes Game's private fields. setups.tests has the games that
+// several files start from.
+import ./beetle { beetle_at }
+import ./chalk { chalk_at }
+import ./den { with_current }
+import ./setups {
+  game_above_the_middle, game_beside_clear_den, game_beside_exposed_chalk, game_dazed_in_den,
+  game_sheltered_while_dazed, game_with_closing_den, game_with_one_stray, walk_to,
 }
+
+// A game with just these balls, and by default none to come. `beetle` and `den` are a column and a
+// row, and `dens` has those that were won before.
+pub fn game_with(
+  balls: List<Ball>,
+  beetle: (Int, Int) = (0, 0),
+  den: (Int, Int)? = none,
+  dens: Dens = Dens(1),
+  chalk: Chalk = Chalk(),
+  lives: Size = starting_lives,
+  dazed_until: Int = 0,
+  announces_at: Int = 1_000_000,
+) -> Game {
+  Game {
+    balls,
+    announced: none,
+    beetle: beetle_at(Cell { column: beetle.0, row: beetle.1 }),
+    chalk,
+    dens: if den is some((column, row)) { with_current(dens, den_at(column, row)) } else { dens },
+    lives,
+    dazed_until,
+    announces_at,
+    rng: random.new(1),
+  }
+}
+
+pub fn with_announced(game: Game, ball: Ball, enters_at: Int = 75) -> Game {
+  Game { ..game, announced: Announcement { ball, enters_at } }
+}
+
+pub fn with_endless_lives(game: Game) -> Game { Game { ..game, lives: 1000 } }
+
+pub fn without_den(game: Game) -> Game { Game { ..game, dens: Dens(1) } }
 
 pub fn ball_at(x: floor.X, y: floor.Y, direction: Direction) -> Ball {
   Ball(Point { x, y }, toward(direction))
 }
+
+// Copies of the first ball, which is clear of every den.
+pub fn first_balls(count: Size) -> List<Ball> { List.filled(count, first_ball) }
 
 fn Game.wait(edit self, ticks: Int) {
   for _ in 0..ticks { @tick() }
 }
 
 fn Game.refuge(self) -> List<Cell> { floor.cells.filter(cell => @ground(cell) is :safe) }
+
+fn cells_apart(a: Cell, b: Cell) -> F64 { F64(a.column - b.column).hypot(F64(a.row - b.row)) }
+
+fn den_at(column: floor.Column, row: floor.Row) -> Den { Den { middle: Cell { column, row } } }
 
 test "the beetle starts in the first ball's refuge" {
   game = Game(7)
@@ -20,7 +65,7 @@ test "the beetle starts in the first ball's refuge" {
 }
 
 test "each ball enters 75 ticks after it's announced, as it was announced" {
-  var game = Game { ..Game(each(u64(1), 2, 3)), lives: 1000 }
+  var game = with_endless_lives(Game(each(u64(1), 2, 3)))
   var announcements = [(0, (game.announced else panic("none at first")).ball)].map(pair => pair)
   var entries = List<(Int, Ball)>()
   while entries.size < 12 {
@@ -37,7 +82,7 @@ test "each ball enters 75 ticks after it's announced, as it was announced" {
 }
 
 test "the wait from one ball's entry to the next announcement grows from 3 seconds to 11" {
-  var game = Game { ..Game(1), lives: 1000 }, waits = List<Int>()
+  var game = with_endless_lives(Game(1)), waits = List<Int>()
   for _ in 0..8 {
     while game.announced is not none { game.tick() }
     entered_at = game.now
@@ -116,8 +161,7 @@ test "two balls at once take only one life" {
 }
 
 test "a ball that enters in the beetle's cell takes a life, but not before it does" {
-  var game = Game { ..Game(1), announced: Announcement { ball: ball_at(0, 0, :up), enters_at: 75 } }
-
+  var game = with_announced(Game(1), ball_at(0, 0, :up))
   game.wait(74)
   expect game.lives == 3 and game.ground(game.beetle.cell) == :closing
   game.wait(1)
@@ -200,75 +244,26 @@ test "shoving the odd ball out wins the refuge back" {
   expect game.ground(game.beetle.cell) == :safe
 }
 
-// Walks straight to a cell, whatever is in the way.
-fn Game.walk_to(edit self, goal: Cell) {
-  while @beetle.cell != goal {
-    @plan_step(
-      Direction.all.min_by(direction => {
-        if @beetle.cell.neighbor(direction) is some(cell) {
-          cell.center().distance_squared(goal.center())
-        } else {
-          Int.max_value()
-        }
-      }) else panic("there are four directions")
-    )
-    @wait(2)
-  }
-}
-
 test "chalk is worth a point more for each ball after a touch" {
   var game = game_with([ball_at(0, -9000, :right), ball_at(0, -9000, :left)])
   game.tick()
   expect game.chalk.has_touched and game.chalk_offer() == 3
-  game.walk_to(copy game.chalk.cell)
+  walk_to(edit game, copy game.chalk.cell)
   expect (game.chalk.gathered, game.chalk.score, game.chalk_offer()) == (1, 3, 1)
 }
 
 test "the bonus is a point for each ball in play, however many, and none for one that's announced" {
   count = each(1, 4, 5, 6, 100)
-  var game = Game {
-    ..game_with(List.filled(count, ball_at(0, -9000, :right))),
-    announced: Announcement { ball: ball_at(0, -9000, :left), enters_at: 75 },
-  }
-
-  game.walk_to(copy game.chalk.cell)
+  var game = game_with(List.filled(count, ball_at(0, -9000, :right)))
+  game = with_announced(game, ball_at(0, -9000, :left))
+  walk_to(edit game, copy game.chalk.cell)
   expect game.announced is not none and game.chalk.score == 1 + count
-}
-
-// A game with just these balls, whose beetle has come to this cell without touching a refuge.
-fn unsheltered_at(cell: Cell, balls: List<Ball>) -> Game {
-  var game = game_with([ball_at(9000, 0, :right)])
-  game.walk_to(cell)
-  expect not game.chalk.has_touched
-  Game { ..game, balls }
-}
-
-// Two balls are in play, and the beetle has been hit, and has stepped onto a safe cell and off.
-pub fn game_sheltered_while_dazed() -> Game {
-  (outside, inside) = (Cell { column: 0, row: 4 }, Cell { column: 0, row: 3 })
-  var game = unsheltered_at(outside, [ball_at(-1400, 8000, :right), ball_at(0, -9000, :right)])
-  game.tick()
-  expect game.is_dazed() and not game.chalk.has_touched
-  game.walk_to(inside)
-  expect game.ground(inside) == :safe
-  game.walk_to(outside)
-  expect game.is_dazed()
-  game
 }
 
 test "a touch of a safe cell counts while the beetle is dazed" {
   var game = game_sheltered_while_dazed()
-  game.walk_to(copy game.chalk.cell)
+  walk_to(edit game, copy game.chalk.cell)
   expect game.chalk.score == 3
-}
-
-// Two balls are in play, and a shove would make the chalk's cell safe, but not the beetle's beside
-// it.
-pub fn game_beside_exposed_chalk() -> Game {
-  beside = Cell { column: 3, row: 8 }
-  game = unsheltered_at(beside, [ball_at(4000, 12_000, :left), ball_at(1000, 0, :up)])
-  expect game.ground(game.chalk.cell) == :exposed
-  game
 }
 
 fn game_beside_safe_chalk() -> Game {
@@ -276,11 +271,6 @@ fn game_beside_safe_chalk() -> Game {
   game.shove()
   expect game.ground(game.chalk.cell) == :safe and game.ground(game.beetle.cell) == :exposed
   game
-}
-
-// The announced ball will take every cell.
-pub fn with_all_closing(game: Game) -> Game {
-  Game { ..game, announced: Announcement { ball: ball_at(0, 0, :right), enters_at: game.now + 75 } }
 }
 
 test "the chalk's own cell counts as a touch, if it's safe" {
@@ -293,7 +283,8 @@ test "the chalk's own cell counts as a touch, if it's safe" {
 }
 
 test "a shove that makes the beetle's cell safe is a touch, even if it steps off on the next tick" {
-  var game = unsheltered_at(Cell { column: 4, row: 7 }, [ball_at(5000, 10_000, :left)])
+  var game = game_with([ball_at(5000, 10_000, :left)], beetle: (4, 7))
+  expect not game.is_sheltered() and not game.chalk.has_touched
   game.shove()
   expect game.ground(game.beetle.cell) == :safe
   game.plan_step(:left)
@@ -314,35 +305,27 @@ test "a beetle that's left on a safe cell by a piece has touched it, even if it 
 }
 
 test "being on floor that's closing isn't a touch" {
-  var game = Game {
-    ..Game(1),
-    announced: Announcement { ball: ball_at(0, 5000, :up), enters_at: 75 },
-  }
-
+  var game = with_announced(Game(1), ball_at(0, 5000, :up))
   game.wait(10)
   expect game.ground(game.beetle.cell) == :closing and not game.chalk.has_touched
 }
 
 test "with no refuge, each piece is worth one point" {
-  var game = Game { ..game_with([ball_at(9000, 0, :right)]), lives: 1000 }
-  for _ in 0..5 { game.walk_to(copy game.chalk.cell) }
+  var game = with_endless_lives(game_with([ball_at(9000, 0, :right)]))
+  for _ in 0..5 { walk_to(edit game, copy game.chalk.cell) }
   expect (game.chalk.gathered, game.chalk.score) == (5, 5)
 }
 
 test "new chalk is far away and outside the refuge, even the largest refuge" {
   ball = each(ball_at(0, -18_500, :right), ball_at(0, 18_000, :up))
-  var game = Game { ..game_with([ball]), lives: 1000 }
+  var game = with_endless_lives(game_with([ball]))
   for _ in 0..100 {
     last = copy game.chalk.cell
-    game.walk_to(last)
+    walk_to(edit game, last)
     expect game.chalk.cell.is_floor() and game.ground(game.chalk.cell) == :exposed
     expect game.chalk.cell.center().distance_squared(last.center()) >= 14_000 * 14_000
   }
 }
-
-fn den_at(column: floor.Column, row: floor.Row) -> Den { Den { middle: Cell { column, row } } }
-
-fn cells_apart(a: Cell, b: Cell) -> F64 { F64(a.column - b.column).hypot(F64(a.row - b.row)) }
 
 // The places for a game's next den, worked out from the ticket's words.
 fn Game.den_places(self) -> List<Den> {
@@ -377,14 +360,6 @@ test "with no shove, the first den waits for the second ball, and comes if that 
   expect dens_seen > 20
 }
 
-// The only ball is exactly at (0, -7), where a shove would send it down.
-pub fn game_above_the_middle() -> Game {
-  Game {
-    ..game_with([ball_at(0, -14_000, :right)]),
-    beetle: beetle.beetle_at(Cell { column: 0, row: -9 }),
-  }
-}
-
 test "a ball that's shoved down the middle brings a den on the next tick, at any of 27 places" {
   var counts = Map<Den, Int>()
   for seed in 0..1080 {
@@ -415,19 +390,19 @@ test "a den may appear wherever its cells were all safe at the start, and nowher
 }
 
 test "a den stays where it is, and gives no shelter" {
-  var game = Game { ..game_with([ball_at(9000, 0, :right)]), lives: 1000 }
+  var game = with_endless_lives(game_with([ball_at(9000, 0, :right)]))
   game.tick()
   den = game.dens.current else panic("no den appeared")
-  game.walk_to(den.middle)
+  walk_to(edit game, den.middle)
   game.wait(200)
   expect game.dens.current == den and not game.is_sheltered()
 }
 
 test "a seed brings the same balls and chalk as it did before there were dens" {
-  var game = Game { ..Game(1), lives: 1000 }
+  var game = with_endless_lives(Game(1))
   for _ in 0..4 {
     game.wait(225)
-    game.walk_to(copy game.chalk.cell)
+    walk_to(edit game, copy game.chalk.cell)
   }
 
   expect game.dens.current is not none
@@ -436,24 +411,10 @@ test "a seed brings the same balls and chalk as it did before there were dens" {
     == [(1268, -13_761), (-3946, 10_474), (18_300, 5013), (-23_741, 6266), (-17_522, 12_364)]
 }
 
-// A game with a den and the beetle at these columns and rows, just these balls, and none to come.
-pub fn game_with_den(middle: (Int, Int), at: (Int, Int), balls: List<Ball>) -> Game {
-  Game {
-    ..game_with(balls),
-    dens: den.with_current(Dens(1), den_at(middle.0, middle.1)),
-    beetle: beetle.beetle_at(Cell { column: at.0, row: at.1 }),
-  }
-}
-
-// The den is at (0, 0) and is clear of this many balls. The beetle is a step left of its corner.
-pub fn game_beside_clear_den(ball_count: Size, lives: Size) -> Game {
-  Game { ..game_with_den((0, 0), (-2, 1), List.filled(ball_count, first_ball)), lives }
-}
-
 test "stepping onto a corner of a clear den scores 3 a ball, and gives back a life, up to three" {
   (lives, is_chalk_there) = (each(1, 2, 3), each(false, true))
   var game = game_beside_clear_den(3, lives)
-  game.chalk = chalk.chalk_at(Cell { column: -1, row: if is_chalk_there { 1 } else { 8 } }, 10, 3)
+  game.chalk = chalk_at(-1, if is_chalk_there { 1 } else { 8 }, score: 10, gathered: 3)
   game.tick()
   expect (game.score(), game.lives, game.dens.current) == (10, lives, den_at(0, 0))
   game.plan_step(:right)
@@ -464,32 +425,15 @@ test "stepping onto a corner of a clear den scores 3 a ball, and gives back a li
 
 test "a den is won from its own nine cells, and from no other" {
   (column, row) = (each(-2..=2), each(-2..=2))
-  var game = game_with_den((0, 0), (column, row), [first_ball])
+  var game = game_with([first_ball], beetle: (column, row), den: (0, 0))
   game.tick()
   expect (game.score() == 3) == (column.abs() < 2 and row.abs() < 2)
-}
-
-// The den is at (10, 0), with the beetle in it, and only the last ball reaches its left column.
-pub fn game_with_one_stray() -> Game {
-  game_with_den((10, 0), (11, 0), [
-    ball_at(0, -8000, :right),
-    ball_at(10_000, 0, :up),
-    ball_at(18_000, 0, :up),
-  ])
 }
 
 test "a beetle on a safe cell of the den wins nothing while a ball reaches another" {
   var game = game_with_one_stray()
   game.wait(200)
   expect game.is_sheltered() and game.score() == 0 and game.dens.current == den_at(10, 0)
-}
-
-// The den is at (10, 0), and the ball that enters on tick 75 will reach its left column.
-pub fn game_with_closing_den() -> Game {
-  Game {
-    ..game_with_den((10, 0), (12, 0), [first_ball]),
-    announced: Announcement { ball: ball_at(18_000, 14_000, :up), enters_at: 75 },
-  }
 }
 
 test "a den that's closing can't be won" {
@@ -516,16 +460,10 @@ test "a ball that's announced on the tick of the step can close the den first" {
 
 test "a ball counts toward a den's points from the tick that it enters" {
   (enters_at, points) = each((1, 6), (2, 3))
-  var game = game_beside_clear_den(1, 3)
-  game.announced = Announcement { ball: first_ball, enters_at }
+  var game = with_announced(game_beside_clear_den(1, 3), first_ball, enters_at)
   game.plan_step(:right)
   game.tick()
   expect game.score() == points
-}
-
-// The beetle is in the den at (0, 0), dazed and on its last life, and a shove would clear the den.
-pub fn game_dazed_in_den() -> Game {
-  Game { ..game_with_den((0, 0), (0, -1), [ball_at(4000, -4000, :up)]), lives: 1, dazed_until: 50 }
 }
 
 test "a dazed beetle wins on the tick after its shove, and the next den appears on that tick" {
@@ -538,7 +476,7 @@ test "a dazed beetle wins on the tick after its shove, and the next den appears 
 }
 
 test "the next den may be exactly 7 cells from the last, but no nearer" {
-  var game = game_with_den((0, 0), (0, 0), [first_ball])
+  var game = game_with([first_ball], den: (0, 0))
   game.tick()
   game.balls = [ball_at(9000, 0, :right)]
   seen = Set.of(List.filled_by(1500, seed => {
@@ -551,60 +489,6 @@ test "the next den may be exactly 7 cells from the last, but no nearer" {
   expect seen.has(den_at(7, 0)) and seen.has(den_at(6, 4)) and not seen.has(den_at(6, 3))
 }
 
-// A dozen strays that still leave most of the refuge, at a score of four digits.
-pub fn game_with_full_status() -> Game {
-  var game = game_with_den(
-    (0, 4),
-    (0, 0),
-    List.filled_by(12, i => ball_at(3000 * i - 18_000, -10_000, :right)),
-  )
-  game.chalk = chalk.chalk_at(Cell { column: 4, row: 8 }, 9999, 999)
-  game.tick()
-  game
-}
-
-// A den has just been won, and a ball will be announced on the next tick.
-pub fn game_just_won_before_countdown() -> Game {
-  var game = Game { ..game_with_den((0, 0), (0, 0), [first_ball]), announces_at: 2 }
-  game.tick()
-  game
-}
-
-pub fn without_den(game: Game) -> Game { Game { ..game, dens: Dens(1) } }
-
-// Wins a den with each of these numbers of balls, and leaves the beetle a tick from its last hit.
-pub fn game_about_to_end(chalk_score: Int, pieces: Int, ball_counts: [Size]) -> Game {
-  var game = game_with([first_ball])
-  game.chalk = chalk.chalk_at(Cell { column: 4, row: 8 }, chalk_score, pieces)
-  for count in ball_counts {
-    game.balls = List.filled(count, first_ball)
-    game.dens = den.with_current(game.dens, den_at(0, 0))
-    game.tick()
-  }
-
-  Game { ..game, balls: [ball_at(-700, 0, :right)], lives: 1 }
-}
-
-// A game with just these balls and none to come, whose beetle is at this column and row.
-pub fn game_at(at: (Int, Int), balls: List<Ball>) -> Game {
-  Game { ..game_with(balls), beetle: beetle.beetle_at(Cell { column: at.0, row: at.1 }) }
-}
-
-// The den is at (10, 0) and is clear of three balls. The beetle is at (6, 0), with a score of 10.
-pub fn game_a_dash_from_den() -> Game {
-  Game {
-    ..game_with_den((10, 0), (6, 0), List.filled(3, first_ball)),
-    chalk: chalk.chalk_at(Cell { column: 4, row: 8 }, 10, 3),
-  }
-}
-
-pub fn with_endless_lives(game: Game) -> Game { Game { ..game, lives: 1000 } }
-
-// A step left or a dash right would end this game.
-pub fn game_on_last_life() -> Game {
-  Game { ..game_with([ball_at(-2000, 0, :down), ball_at(6000, 0, :down)]), lives: 1 }
-}
-
 // Dashes, and returns the beetle's column and row after that tick.
 fn Game.dash_toward(edit self, direction: Direction) -> (Int, Int) {
   @plan_step(direction)
@@ -614,8 +498,7 @@ fn Game.dash_toward(edit self, direction: Direction) -> (Int, Int) {
 }
 
 test "a dash stops on the chalk, and gathers it" {
-  var game = Game { ..Game(1), beetle: beetle.beetle_at(Cell { column: each(1, 2, 3), row: 8 }) }
-
+  var game = Game { ..Game(1), beetle: beetle_at(Cell { column: each(1, 2, 3), row: 8 }) }
   expect game.dash_toward(:right) == (4, 8)
   expect game.score() == 1 and cells_apart(game.chalk.cell, game.beetle.cell) >= 7.0
 }
@@ -640,19 +523,19 @@ test "a ball that's just clear of a dash's way, or in the cell that it leaves, i
 
 test "a ball is in a dash's way from the tick that it enters" {
   (enters_at, column, lives) = each((1, 2, 2), (2, 3, 3))
-  var game = Game { ..Game(1), announced: Announcement { ball: ball_at(4000, 0, :up), enters_at } }
+  var game = with_announced(Game(1), ball_at(4000, 0, :up), enters_at)
   expect game.dash_toward(:right) == (column, 0) and game.lives == lives
 }
 
 test "a dash through a ball toward the refuge loses its life short of the safe cell" {
-  var game = game_at((0, 6), [ball_at(0, 9000, :right)])
+  var game = game_with([ball_at(0, 9000, :right)], beetle: (0, 6))
   expect game.ground(Cell { column: 0, row: 3 }) == :safe
   expect game.dash_toward(:up) == (0, 5) and game.lives == 2 and not game.is_sheltered()
 }
 
 test "a dazed beetle dashes through a ball unhurt, up to the tick that the daze ends" {
   (dazed_until, column, lives) = each((2, 3, 3), (1, 1, 2))
-  var game = Game { ..game_with([ball_at(2000, 0, :down)]), dazed_until }
+  var game = game_with([ball_at(2000, 0, :down)], dazed_until: dazed_until)
   expect game.dash_toward(:right) == (column, 0) and game.lives == lives
 }
 
@@ -666,7 +549,7 @@ test "a dash that a ball cuts short still starts the whole wait" {
 
 // The refuge is just the middle row, and the beetle is above it.
 fn game_above_thin_refuge() -> Game {
-  game = game_at((0, -1), [ball_at(20_000, -2500, :right)])
+  game = game_with([ball_at(20_000, -2500, :right)], beetle: (0, -1))
   expect game.refuge().all(cell => cell.row == 0)
   game
 }
@@ -682,7 +565,7 @@ test "a dash across a safe cell is a touch, and one that passes beside it isn't"
 
 test "that touch counts for the piece that the dash stops on, and not for the next" {
   var game = game_above_thin_refuge()
-  game.chalk = chalk.chalk_at(Cell { column: 0, row: 1 }, 0, 0)
+  game.chalk = chalk_at(0, 1)
   expect game.dash_toward(:down) == (0, 1)
   expect game.score() == 2 and game.chalk_offer() == 1
 }
@@ -690,8 +573,8 @@ test "that touch counts for the piece that the dash stops on, and not for the ne
 test "a safe cell beyond the end of a dash isn't touched" {
   var game = Game {
     ..game_above_thin_refuge(),
-    beetle: beetle.beetle_at(Cell { column: 0, row: -3 }),
-    chalk: chalk.chalk_at(Cell { column: 0, row: -1 }, 0, 0),
+    beetle: beetle_at(Cell { column: 0, row: -3 }),
+    chalk: chalk_at(0, -1),
   }
 
   expect game.dash_toward(:down) == (0, -1)

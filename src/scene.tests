@@ -3,6 +3,11 @@
 import colors { ColorSupport }
 import random
 import extra/tui { Frame, Run }
+import ./game { ball_at, game_with }
+import ./setups {
+  game_beside_clear_den, game_with_closing_den, game_with_full_status, game_with_one_stray,
+  way_toward,
+}
 
 // A character's column and row. The middle cell is columns 36 and 37 of row 10.
 type Place = (Int, Int)
@@ -57,20 +62,16 @@ fn Glyph.is_box(self) -> Bool { @char is '□' | '⊡' | '⊠' | '▨' }
 
 fn Glyph.is_bracket(self) -> Bool { @char is '(' | ')' }
 
-fn way_to_chalk(game: Game) -> Direction {
-  Direction.all.min_by(way => {
-    cell = game.beetle.cell.neighbor(way) else game.beetle.cell
-    cell.center().distance_squared(game.chalk.cell.center())
-  }) else panic("there are four directions")
-}
-
 // Plays a game that chases chalk, with detours and shoves at random. Returns it as it was before
 // each tick and at the end.
 fn played(seed: u64) -> List<Game> {
   var game = Game(seed), rng = random.new(seed), moments = List<Game>(), detour: Direction? = none
   while not game.is_over() {
     if rng.below(12) == 0 { detour = Direction.all.get(rng.below(8)) }
-    if game.now % 2 == 0 { game.plan_step(detour else way_to_chalk(game)) }
+    if game.now % 2 == 0 {
+      game.plan_step(detour else way_toward(game, game.chalk.cell))
+    }
+
     if rng.below(if game.aim() is none { 60 } else { 5 }) == 0 { game.shove() }
     moments.push(game)
     game.tick()
@@ -365,8 +366,8 @@ test "the ring is three and a half cells from the beetle, and is gone while a sh
 // A shove in each direction that would leave its ball clear of the den.
 fn shoves_that_clear() -> List<Game> {
   Direction.all.map(way => {
-    ball = game.ball_at(4000 * way.across, 10_000 + 4000 * way.downward, :up)
-    game.game_with_den((10, 0), (0, 5), [ball])
+    ball = ball_at(4000 * way.across, 10_000 + 4000 * way.downward, :up)
+    game_with([ball], beetle: (0, 5), den: (10, 0))
   })
 }
 
@@ -586,8 +587,7 @@ test "the sheltered beetle can't pass for another look, the chalk or the floor, 
 
 // Moments from several games, and from dens that are clear, closing and all but clear.
 fn den_sample() -> List<Game> {
-  sample()
-    + [game.game_beside_clear_den(1, 3), game.game_with_closing_den(), game.game_with_one_stray()]
+  sample() + [game_beside_clear_den(1, 3), game_with_closing_den(), game_with_one_stray()]
 }
 
 test "just the den's cells have boxes, which stand out and tell each kind of floor without color" {
@@ -627,7 +627,7 @@ fn Picture.text(self, top_left: (Int, Int), bottom_right: (Int, Int)) -> List<Te
 }
 
 test "the den doesn't hide the beetle or the chalk" {
-  game = game.game_with_den((4, 7), (3, 6), [game.ball_at(9000, 0, :right)])
+  game = game_with([ball_at(9000, 0, :right)], beetle: (3, 6), den: (4, 7))
   expect Picture(game, :no_color).text((3, 6), (5, 8)) == ["}\{ □ □", " □ □ □", " □[] □"]
 }
 
@@ -642,7 +642,7 @@ fn reaches_den(game: Game, ball: Ball) -> Bool {
 
 test "just the strays are reversed and in brackets, which give way to all that matters more" {
   var counts = Set<Int>()
-  for game in den_sample() + [game.game_with_full_status()] {
+  for game in den_sample() + [game_with_full_status()] {
     picture = Picture(game)
     var reversed = Map<Place, Bool>(), brackets = Map<Place, Char>()
     for ball in game.balls {
@@ -677,14 +677,14 @@ test "just the strays are reversed and in brackets, which give way to all that m
 }
 
 test "without color, the characters show the den, its safe cells and which ball is the stray" {
-  picture = Picture(game.game_with_one_stray(), :no_color)
+  picture = Picture(game_with_one_stray(), :no_color)
   expect picture.text((8, -1), (12, 1)) == ["⡀  □·⊡·⊡· ", " ←(◆)⊡@@· ", "⠁  □·⊡·⊡· "]
   expect picture.places_of(glyph => glyph.is_bracket()) == Set.of([(54, 10), (56, 10)])
   expect picture.places_of(glyph => glyph.style.reverse) == Set.of([(55, 10)])
 }
 
 test "a stray's brackets don't hide the beetle, the chalk or another ball" {
-  balls = [4000, 9000, 12_000, 13_000].map(x => game.ball_at(x, 16_000, :down))
-  picture = Picture(game.game_with_den((0, 0), (3, 8), balls))
+  balls = [4000, 9000, 12_000, 13_000].map(x => ball_at(x, 16_000, :down))
+  picture = Picture(game_with(balls, beetle: (3, 8), den: (0, 0)))
   expect picture.text((1, 8), (7, 8)) == [" ⇐(◆}\{[]◆)(◆◆)"]
 }

@@ -2,9 +2,14 @@
 import random
 import extra/tui { Frame }
 import ./ball { Ball, at_angle, toward }
-import ./den { Den }
+import ./chalk { chalk_at }
+import ./den { Den, Dens }
 import ./floor { Cell }
-import ./game { without_den }
+import ./game { ball_at, first_balls, game_with, with_announced, with_endless_lives, without_den }
+import ./setups {
+  game_above_the_middle, game_beside_clear_den, game_beside_exposed_chalk, game_dazed_in_den,
+  game_sheltered_while_dazed, game_with_closing_den, game_with_full_status, game_with_one_stray,
+}
 
 type Player { app: App, session: ui.Session, traffic: Traffic = Traffic {} }
 
@@ -309,16 +314,18 @@ test "walking to the chalk scores it, and another piece appears" {
 
 test "the status line offers the bonus for a touch just after a hit" {
   var player = Player(1)
-  player.app.game = game.game_sheltered_while_dazed()
+  player.app.game = game_sheltered_while_dazed()
   expect player.screen().contains("Next chalk +3")
 }
 
 test "the bonus is offered, and no touch is asked for, just while the chalk's own cell is safe" {
-  var player = player_in(without_den(game.game_beside_exposed_chalk()))
+  var player = player_in(game_beside_exposed_chalk())
   expect player.status().contains("Next chalk +1 ") and player.message().starts_with("Touch the")
   player.press(" ")
   expect player.status().contains("Next chalk +3 ") and player.message().starts_with("Watch for")
-  player.app.game = game.with_all_closing(player.app.game)
+
+  // This ball runs through the foci, so it will take every cell.
+  player.app.game = with_announced(player.app.game, ball_at(0, 0, :right))
   expect player.app.game.ground(player.app.game.chalk.cell) == :closing
   expect player.status().contains("Next chalk +1 ")
 }
@@ -445,7 +452,7 @@ fn player_in(game: Game) -> Player {
 fn Player.status(edit self) -> Text { copy @screen().lines()[0].trim() }
 
 test "a den that's cleared just before a pause is won on the first tick after it" {
-  var player = player_in(game.game_dazed_in_den())
+  var player = player_in(game_dazed_in_den())
   expect player.status().contains("Strays 1 ") and player.screen().contains("(◆)")
   player.press(" ")
   expect player.status().contains("Strays 0 ") and not player.screen().contains("(")
@@ -459,7 +466,7 @@ test "a den that's cleared just before a pause is won on the first tick after it
 }
 
 test "the status line counts a stray from the tick that a shove brings the first den" {
-  var player = player_in(game.game_above_the_middle())
+  var player = player_in(game_above_the_middle())
   player.press(" ")
   expect not player.status().contains("Strays")
   player.wait(1)
@@ -467,14 +474,14 @@ test "the status line counts a stray from the tick that a shove brings the first
 }
 
 test "a ball that reaches just one column of the den is the one stray, though the beetle is safe" {
-  var player = player_in(game.game_with_one_stray())
+  var player = player_in(game_with_one_stray())
   player.wait(5)
   expect player.status().starts_with("Score 0 ") and player.status().contains("Strays 1 ")
   expect player.beetle() == "@@" and player.screen().count("(") == 1
 }
 
 test "a ball that will take the den is only counted once it enters" {
-  var player = player_in(game.game_with_closing_den())
+  var player = player_in(game_with_closing_den())
   player.press("a")
   for _ in 0..75 {
     expect player.status().contains("Strays 0 ") and not player.screen().contains("(")
@@ -485,7 +492,7 @@ test "a ball that will take the den is only counted once it enters" {
 }
 
 test "the status line fits 74 columns with a score of four digits and a dozen strays" {
-  var player = player_in(game.game_with_full_status())
+  var player = player_in(game_with_full_status())
   player.session.resize((74, 24))
   expect player.status()
     == "Score 9999   Next chalk +13   Balls 12   Safe cells 191   Strays 12 ♥ ♥ ♥"
@@ -500,7 +507,7 @@ test "the arrow is doubled just when the shove leaves its ball unmarked, whateve
     ((6, 0), -2, false, "↑", true),
   )
   ball = Ball(Cell { column: 6, row }.center(), at_angle(if was_stray { 1.0 } else { 0.15 }))
-  var player = player_in(game.game_with_den((0, 0), at, [ball]))
+  var player = player_in(game_with([ball], beetle: at, den: (0, 0)))
   expect player.screen().lines()[1..22].join("").contains(arrow)
   expect player.screen().contains("(") == was_stray
   player.press(" ")
@@ -527,7 +534,7 @@ fn Player.message(edit self) -> Text { copy @screen().lines()[22].trim() }
 test "the advice is to run to a den with no strays, and then for 50 ticks says what it won" {
   (lives, news) =
     each((2, "You won the den: 9 points and a life!"), (3, "You won the den: 9 points!"))
-  var player = player_in(game.game_beside_clear_den(3, lives))
+  var player = player_in(game_beside_clear_den(3, lives))
   expect player.message() == "No strays are left. Run to the den!"
   player.press("d")
   for _ in 0..50 {
@@ -540,7 +547,7 @@ test "the advice is to run to a den with no strays, and then for 50 ticks says w
 }
 
 test "a win is reported before the next den's advice" {
-  var player = player_in(game.game_dazed_in_den())
+  var player = player_in(game_dazed_in_den())
   player.press(" ")
   player.wait(50)
   expect player.message() == "You won the den: 3 points and a life!"
@@ -549,16 +556,19 @@ test "a win is reported before the next den's advice" {
 }
 
 test "a countdown comes before a den's advice, and before a win" {
-  var player = player_in(game.game_with_closing_den())
+  var player = player_in(game_with_closing_den())
   expect player.message().starts_with("New ball in 3")
-  player.app.game = game.game_just_won_before_countdown()
+
+  // The first tick wins this den, and the second announces a ball.
+  player.app.game = game_with(first_balls(1), den: (0, 0), announces_at: 2)
+  player.app.game.tick()
   expect player.message().starts_with("You won")
   player.wait(1)
   expect player.message().starts_with("New ball in 3")
 }
 
 test "the shove that's advised clears any den, from anywhere in the rows that it names" {
-  var player = player_in(game.game_with_one_stray())
+  var player = player_in(game_with_one_stray())
   player.session.resize((74, 24))
   expect player.message()
     == "To clear the den, shove strays ⇐ or ⇒ in the top or bottom three rows."
@@ -576,8 +586,21 @@ test "the shove that's advised clears any den, from anywhere in the rows that it
   }
 }
 
+// Wins a den with each of these numbers of balls, and leaves the beetle a tick from its last hit.
+fn game_about_to_end(chalk_score: Int, pieces: Int, ball_counts: [Size]) -> Game {
+  var dens = Dens(1)
+  for count in ball_counts {
+    var game = game_with(first_balls(count), den: (0, 0), dens: dens)
+    game.tick()
+    dens = game.dens
+  }
+
+  chalk = chalk_at(4, 8, score: chalk_score, gathered: pieces)
+  game_with([ball_at(-700, 0, :right)], dens: dens, chalk: chalk, lives: 1)
+}
+
 test "the final score and the best include the dens, and the next game starts without one" {
-  var player = player_in(game.game_about_to_end(11, 4, [2, 3]))
+  var player = player_in(game_about_to_end(11, 4, [2, 3]))
   player.session.resize((74, 24))
   player.wait(1)
   expect player.message() == "Squashed! Score 26: 4 pieces of chalk and 2 dens. Best 26."
@@ -588,7 +611,7 @@ test "the final score and the best include the dens, and the next game starts wi
 }
 
 test "the final score fits 74 columns with four digits in each of its numbers" {
-  var player = player_in(game.game_about_to_end(6999, 1000, List.filled(1000, 1)))
+  var player = player_in(game_about_to_end(6999, 1000, List.filled(1000, 1)))
   player.session.resize((74, 24))
   player.wait(1)
   expect player.message()
@@ -624,7 +647,7 @@ test "a dash needs a walking key in this game, and drops that key's step" {
     expect player.track(30) == List.filled(30, (0, -3))
 
     // The game ends on a step or on a dash, and more keys come too late.
-    player.app.game = game.game_on_last_life()
+    player.app.game = game_with([ball_at(-2000, 0, :down), ball_at(6000, 0, :down)], lives: 1)
     player.press(last_keys)
     player.wait(1)
     expect player.app.phase == :over
@@ -681,7 +704,7 @@ test "an f that's too soon drops no step" {
 }
 
 test "the cushion cuts a dash short, and an f with it right ahead starts no wait" {
-  var player = player_in(game.game_at((14, 0), [game.ball_at(0, 0, :up)]))
+  var player = player_in(game_with([ball_at(0, 0, :up)], beetle: (14, 0)))
   player.press("df")
   expect player.track(31) == List.filled(31, (16, 0))
   player.press("f")
@@ -691,20 +714,21 @@ test "the cushion cuts a dash short, and an f with it right ahead starts no wait
 }
 
 test "a walking key sets the way even if the cushion blocks its step" {
-  var player = player_in(game.game_at((16, 0), [game.ball_at(0, 0, :up)]))
+  var player = player_in(game_with([ball_at(0, 0, :up)], beetle: (16, 0)))
   player.walk("sd")
   player.press("f")
   expect player.track(2) == [(16, 1), (16, 1)]
 }
 
 test "an f with the cushion right ahead drops no step" {
-  var player = player_in(game.game_at((16, 0), [game.ball_at(0, 0, :up)]))
+  var player = player_in(game_with([ball_at(0, 0, :up)], beetle: (16, 0)))
   player.press("adf")
   expect player.track(3) == [(15, 0), (15, 0), (16, 0)]
 }
 
 test "a dash that ends in a clear den wins it" {
-  var player = player_in(game.game_a_dash_from_den())
+  chalk = chalk_at(4, 8, score: 10, gathered: 3)
+  var player = player_in(game_with(first_balls(3), beetle: (6, 0), den: (10, 0), chalk: chalk))
   player.press("df")
   expect player.track(1) == [(9, 0)] and player.status().starts_with("Score 19 ")
 }
@@ -836,7 +860,7 @@ test "in the last 100 ticks of every 400, the advice on strays is to try another
 }
 
 test "however the countdowns fall, no stray lasts a whole cycle without both kinds of advice" {
-  var game = game.with_endless_lives(Game(each(u64(1), 2, 7))), said = List<Text>()
+  var game = with_endless_lives(Game(each(u64(1), 2, 7))), said = List<Text>()
   while game.now < 4000 {
     game.tick()
     if game.strays().is_empty() { said.clear() } else { said.push(advice(game).text) }
@@ -953,7 +977,7 @@ test "a pause and the end of a game list their own keys, and y isn't one of them
 }
 
 test "the final score counts one piece and one den in the singular" {
-  var player = player_in(game.game_about_to_end(1, 1, [1]))
+  var player = player_in(game_about_to_end(1, 1, [1]))
   player.wait(1)
   expect player.message() == "Squashed! Score 4: 1 piece of chalk and 1 den. Best 4."
 }

@@ -8,10 +8,9 @@ import ./den { Den, Dens }
 import ./floor { Cell, Direction, Point, half_length, half_width }
 import ./territory { Territory, spares_more }
 
-pub const ticks_per_second = 25
+part game/balls
 
-// How long before it enters that each ball is announced.
-pub const warning_ticks = 75
+pub const ticks_per_second = 25
 
 pub const starting_lives = 3
 
@@ -30,9 +29,6 @@ const shade_ticks = 30
 // How long the player is told what a den won.
 const prize_ticks = 50
 
-// The first ball always circles the beetle, to show what a refuge is.
-const first_ball = Ball(Point { x: -23_000, y: -13_000 }, toward(:right))
-
 // What a shove would do: send the ball at this index in this direction.
 // It `spares_den` if there's a den, and the ball's new territory would be clear of it.
 pub data Aim { index: Size, direction: Direction, spares_den: Bool }
@@ -41,12 +37,6 @@ type Shade { territory: Territory, until: Int }
 
 // What a den won. It has no life if the beetle had lost none.
 pub data Prize { points: Int, has_life: Bool, until: Int }
-
-pub data Announcement { ball: Ball, enters_at: Int }
-
-pub fn Announcement.seconds_left(self, now: Int) -> Int {
-  (@enters_at - now).ceil_div(ticks_per_second)
-}
 
 // A cell is `closing` if only the announced ball's territory reaches it.
 pub type Ground = safe | closing | exposed
@@ -325,31 +315,7 @@ pub fn Game.recent_prize(self) -> Prize? {
 pub fn Game.tick(edit self) {
   require not @is_over()
   claim @now == old @now + 1
-
-  // Each ball rolls as it would if it were alone on the table.
-  claim @balls.size >= (old @balls).size
-  claim every i, ball in old @balls { @balls[i] == ball.rolled() }
-
-  // A ball enters only if it was announced for this tick, and then it does, just as announced.
-  claim if old @announced is some(next) and next.enters_at == @now {
-    @balls.size == (old @balls).size + 1 and @balls.last() == next.ball and @announced is none
-  } else {
-    @balls.size == (old @balls).size
-  }
-
-  // An announcement gives the full warning, and stands until its ball enters.
-  claim if old @announced is none and @announced is some(next) { next.enters_at == @now + 75 }
-
-  claim if old @announced is some(next) and next.enters_at != @now { @announced == next }
-
-  // The wait from one ball's entry to the next announcement is 3 to 11 seconds, and then it comes.
-  claim if @balls.size > (old @balls).size {
-    @now + 75 <= @announces_at <= @now + 275
-  } else {
-    @announces_at == old @announces_at
-  }
-
-  claim if old @announced is none { (@announced is not none) == (@now >= @announces_at) }
+  claim follows_ball_rules(old self, self)
 
   // A beetle that's on a cell that was shown as safe comes to no harm.
   claim if (old self).ground(@beetle.cell) is :safe { @lives >= old @lives }
@@ -417,21 +383,8 @@ pub fn Game.tick(edit self) {
     @has_herded == (old @has_herded and @dens.current == old @dens.current)
   }
 
-  @now += 1
-
-  unrolled = @balls
-  @balls = unrolled.map(ball => ball.rolled())
-
-  if @announced is some(next) {
-    if next.enters_at == @now {
-      @balls.push(next.ball)
-      @announced = none
-      @announces_at = @now + lull_ticks(@balls.size)
-    }
-  } else if @now >= @announces_at {
-    @announced = Announcement { ball: new_ball(edit @rng), enters_at: @now + warning_ticks }
-  }
-
+  unrolled = @roll_balls()
+  @advance_clock()  // A new ball may enter now, or be announced.
   @move_beetle(unrolled)
 
   // However the beetle came to a cell that was safe, no ball is there, before or after it rolled.
@@ -608,16 +561,3 @@ spec fn is_on_cell(balls: [Ball], cell: Cell) -> Bool {
 }
 
 fn is_any_ball_in(balls: [Ball], cell: Cell) -> Bool { balls.any(ball => cell.has(ball.at)) }
-
-// The time from one ball's entry to the next announcement. The first few come quickly, since they
-// are easy to dodge, and the rest leave time to herd each one.
-fn lull_ticks(ball_count: Size) -> Int { min(2 * ball_count + 1, 11) * ticks_per_second }
-
-// Returns a ball that sets off from a random place by the cushion, at a random angle.
-fn new_ball(edit rng: random.Rng) -> Ball {
-  around = rng.float() * tau
-  (x, y) = (F64(half_length - 200) * around.cos(), F64(half_width - 200) * around.sin())
-  at = Point { x: nearest(x), y: nearest(y) }
-  inward = (-F64(half_length) * around.sin()).atan2(-F64(half_width) * around.cos())
-  Ball(at, at_angle(inward + (rng.float() - 0.5) * 0.75 * pi))
-}

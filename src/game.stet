@@ -8,14 +8,11 @@ import ./den { Den, Dens }
 import ./floor { Cell, Direction, Point, half_length, half_width }
 import ./territory { Territory, spares_more }
 
-part game/balls
+part game/balls, game/safety, game/hits
 
 pub const ticks_per_second = 25
 
 pub const starting_lives = 3
-
-// How long after a hit that the beetle can't be hit again.
-const daze_ticks = 50
 
 // How far from the middle of the beetle a ball can be shoved: three and a half cells.
 pub const reach = 7000
@@ -37,9 +34,6 @@ type Shade { territory: Territory, until: Int }
 
 // What a den won. It has no life if the beetle had lost none.
 pub data Prize { points: Int, has_life: Bool, until: Int }
-
-// A cell is `closing` if only the announced ball's territory reaches it.
-pub type Ground = safe | closing | exposed
 
 pub type Game {
   pub readonly now: Int = 0,
@@ -103,27 +97,6 @@ pub fn Game.is_over(self) -> Bool { @lives == 0 }
 
 pub fn Game.score(self) -> Int { @chalk.score + @dens.score }
 
-pub fn Game.is_dazed(self) -> Bool { @now < @dazed_until }
-
-pub fn Game.ground(self, cell: Cell) -> Ground {
-  // No point of a safe cell is in the territory of any ball, whether it's in play or announced.
-  claim if result is :safe {
-    every ball in @balls { is_outside(cell, ball) }
-      and if @announced is some(next) { is_outside(cell, next.ball) }
-  }
-
-  // And no cell is held back that the territories spare.
-  claim (result is :exposed) == @balls.any(ball => not ball.territory.spares(cell))
-  claim if result is :closing {
-    @announced is some(next) and not next.ball.territory.spares(cell)
-  }
-
-  if not @balls.all(ball => ball.territory.spares(cell)) { return :exposed }
-  if @announced is some(next) and not next.ball.territory.spares(cell) { :closing } else { :safe }
-}
-
-pub fn Game.is_sheltered(self) -> Bool { @ground(@beetle.cell) is :safe }
-
 // Returns what the piece of chalk would score if the beetle were put on it now.
 pub fn Game.chalk_offer(self) -> Int {
   // That's by the rule that each tick is proved to follow.
@@ -153,12 +126,6 @@ pub fn Game.is_stray(self, ball: Ball) -> Bool {
 }
 
 pub fn Game.strays(self) -> List<Ball> { @balls.filter(ball => @is_stray(ball)) }
-
-spec fn is_outside(cell: Cell, ball: Ball) -> Bool {
-  every point: Point {
-    if cell.has(point) { not ball.territory.covers(point.x, point.y) }
-  }
-}
 
 // Asks for a step, which a later tick takes.
 pub fn Game.plan_step(edit self, direction: Direction) {
@@ -316,26 +283,8 @@ pub fn Game.tick(edit self) {
   require not @is_over()
   claim @now == old @now + 1
   claim follows_ball_rules(old self, self)
-
-  // A beetle that's on a cell that was shown as safe comes to no harm.
-  claim if (old self).ground(@beetle.cell) is :safe { @lives >= old @lives }
-
-  // No ball is on a cell that was shown as safe, even one that has only just entered.
-  claim every cell: Cell {
-    if (old self).ground(cell) is :safe {
-      every ball in @balls { not cell.has(ball.at) }
-    }
-  }
-
-  // A ball in the beetle's own cell takes one life, unless it's under 50 ticks since the last.
-  // Nothing else does. Winning a den gives one back, up to three, and nothing else does.
-  claim if (is_on_cell(old @balls, @beetle.cell) or is_on_cell(@balls, @beetle.cell))
-      and @now >= old @dazed_until {
-    @lives == old @lives - 1 and @dazed_until == @now + 50
-  } else {
-    @lives == old @lives + (if wins(old @dens.current, self) and old @lives < 3 { 1 } else { 0 })
-      and @dazed_until == old @dazed_until
-  }
+  claim follows_safety_rules(old self, self)
+  claim follows_hit_rule(old self, self)
 
   // Nothing but time ends the wait between shoves.
   claim @next_shove_at == old @next_shove_at
@@ -392,11 +341,7 @@ pub fn Game.tick(edit self) {
     not is_any_ball_in(unrolled, @beetle.cell) and not is_any_ball_in(@balls, @beetle.cell)
   }
 
-  if @is_hit_on(@beetle.cell, unrolled) {
-    @lives -= 1
-    @dazed_until = @now + daze_ticks
-  }
-
+  @look_for_hit(unrolled)
   @look_for_chalk()
   @look_for_den()
 }
@@ -420,12 +365,6 @@ fn Game.move_beetle(edit self, unrolled: [Ball]) {
   }
 
   @beetle.take_dash(end, @now)
-}
-
-// Returns whether being on this cell costs a life on this tick. It looks at the balls both before
-// and after they rolled, or the beetle could swap cells with one.
-fn Game.is_hit_on(self, cell: Cell, unrolled: [Ball]) -> Bool {
-  not @is_dazed() and (is_any_ball_in(unrolled, cell) or is_any_ball_in(@balls, cell))
 }
 
 spec fn steps_between(from: Cell, to: Cell) -> Int {
@@ -552,12 +491,3 @@ spec fn follows_chalk_rule(before: Chalk, game: Game, has_crossed_refuge: Bool) 
 proof fn middles_are_unsafe(game: Game) {
   claim game.ground(floor.top_middle) is not :safe and game.ground(floor.bottom_middle) is not :safe
 }
-
-// Says that a ball is within half a cell of this cell's middle, along both axes.
-spec fn is_on_cell(balls: [Ball], cell: Cell) -> Bool {
-  any ball in balls {
-    -1000 <= ball.at.x - 2000 * cell.column < 1000 and -1000 <= ball.at.y - 2000 * cell.row < 1000
-  }
-}
-
-fn is_any_ball_in(balls: [Ball], cell: Cell) -> Bool { balls.any(ball => cell.has(ball.at)) }

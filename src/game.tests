@@ -58,12 +58,6 @@ fn cells_apart(a: Cell, b: Cell) -> F64 { F64(a.column - b.column).hypot(F64(a.r
 
 fn den_at(column: floor.Column, row: floor.Row) -> Den { Den { middle: Cell { column, row } } }
 
-test "the beetle starts in the first ball's refuge" {
-  game = Game(7)
-  expect game.ground(game.beetle.cell) == :safe
-  expect game.ground(Cell { column: 0, row: -7 }) == :closing
-}
-
 test "a held key walks the beetle a cell every other tick" {
   var game = Game(1)
   for _ in 0..10 {
@@ -72,77 +66,6 @@ test "a held key walks the beetle a cell every other tick" {
   }
 
   expect game.beetle.cell == Cell { column: 5, row: 0 }
-}
-
-test "a ball takes one life as it crosses the beetle, and rolls on" {
-  var game = game_with([ball_at(-3500, 0, :right)])
-  game.wait(3)
-  expect game.lives == 3
-  game.wait(1)
-  expect game.lives == 2 and game.is_dazed()
-  game.wait(6)
-  expect game.lives == 2 and game.balls[0].at == Point { x: 3500, y: 0 }
-}
-
-test "the beetle can't be hit for 50 ticks after a hit, and can be on the 50th" {
-  var game = game_with([ball_at(-700, 0, :right)])
-  for tick in 0..=100 {
-    game.balls = [ball_at(-700, 0, :right)]
-    game.tick()
-    expect game.lives == 2 - tick / 50 and game.is_dazed()
-  }
-}
-
-test "the daze wears off" {
-  var game = game_with([ball_at(-700, 0, :right)])
-  game.wait(50)
-  expect game.is_dazed()
-  game.wait(1)
-  expect not game.is_dazed()
-}
-
-test "two balls at once take only one life" {
-  var game = game_with([ball_at(-1400, 0, :right), ball_at(0, -1400, :down)])
-  game.wait(5)
-  expect game.lives == 2
-}
-
-test "a ball that enters in the beetle's cell takes a life, but not before it does" {
-  var game = with_announced(Game(1), ball_at(0, 0, :up))
-  game.wait(74)
-  expect game.lives == 3 and game.ground(game.beetle.cell) == :closing
-  game.wait(1)
-  expect game.lives == 2
-}
-
-test "a ball in the next cell is a miss" {
-  var game = game_with([ball_at(-3500, each(1000, -1001), :right)])
-  game.wait(10)
-  expect game.lives == 3
-}
-
-test "the beetle can't swap cells with a ball" {
-  var game = game_with([ball_at(1200, 0, :left)])
-  game.plan_step(:right)
-  game.tick()
-  expect game.lives == 2
-}
-
-test "the third hit ends the game" {
-  var game = game_with([ball_at(0, 5000, :down)])
-  while not game.is_over() { game.tick() }
-  expect 150 < game.now < 160
-}
-
-test "the refuge is what all of the territories leave" {
-  (high, low) = (ball_at(0, -14_000, :left), ball_at(0, 8000, :left))
-  across = ball_at(9000, 0, :up)
-  expect game_with([high, low]).refuge() == game_with([low]).refuge()
-
-  // Balls of both kinds leave only a patch around each focus.
-  refuge = game_with([high, across]).refuge()
-  expect refuge.has(Cell { column: 13, row: 0 }) and refuge.has(Cell { column: -13, row: 0 })
-  expect not refuge.has(Cell { column: 0, row: 0 }) and not refuge.has(Cell { column: 16, row: 0 })
 }
 
 test "a shove sends a ball away from the beetle, along the nearer axis" {
@@ -283,8 +206,6 @@ fn Game.den_places(self) -> List<Den> {
     .filter(middle => @dens.last_won is not some(last) or cells_apart(last.middle, middle) >= 7.0)
     .map(middle => Den { middle })
 }
-
-expect Game(1).refuge().size == 263
 
 test "with no shove, the first den waits for the second ball, and comes if that leaves a place" {
   var dens_seen = 0

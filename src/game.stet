@@ -8,7 +8,7 @@ import ./den { Den, Dens }
 import ./floor { Cell, Direction, Point, half_length, half_width }
 import ./territory { Territory, spares_more }
 
-part game/balls, game/safety, game/hits
+part game/balls, game/safety, game/hits, game/moves
 
 pub const ticks_per_second = 25
 
@@ -126,36 +126,6 @@ pub fn Game.is_stray(self, ball: Ball) -> Bool {
 }
 
 pub fn Game.strays(self) -> List<Ball> { @balls.filter(ball => @is_stray(ball)) }
-
-// Asks for a step, which a later tick takes.
-pub fn Game.plan_step(edit self, direction: Direction) {
-  claim identical(self, Game { ..old self, beetle: @beetle })
-
-  // It sets the way of later dashes, but not of one that's already planned.
-  claim @beetle.heading == direction and @beetle.planned_dash == old @beetle.planned_dash
-  claim @beetle.cell == old @beetle.cell and @beetle.next_dash_at == old @beetle.next_dash_at
-
-  @beetle.plan_step(direction)
-}
-
-// Asks for a dash, which the next tick takes.
-pub fn Game.plan_dash(edit self) {
-  claim identical(self, Game { ..old self, beetle: @beetle })
-  claim @beetle.cell == old @beetle.cell and @beetle.next_dash_at == old @beetle.next_dash_at
-  claim @beetle.heading == old @beetle.heading
-
-  // It plans a dash the way of the last walking key, or else it changes nothing at all.
-  claim if old @beetle.planned_dash is none
-      and @now + 1 >= @beetle.next_dash_at
-      and @beetle.heading is some(direction)
-      and @beetle.cell.neighbor(direction) is not none {
-    @beetle.planned_dash == direction
-  } else {
-    identical(self, old self)
-  }
-
-  @beetle.plan_dash(@now)
-}
 
 pub fn Game.can_shove(self) -> Bool { @now >= @next_shove_at }
 
@@ -283,42 +253,12 @@ pub fn Game.tick(edit self) {
   require not @is_over()
   claim @now == old @now + 1
   claim follows_ball_rules(old self, self)
+  claim follows_move_rules(old self, self)
   claim follows_safety_rules(old self, self)
   claim follows_hit_rule(old self, self)
 
   // Nothing but time ends the wait between shoves.
   claim @next_shove_at == old @next_shove_at
-
-  // No tick takes the beetle more than three cells, or off the floor.
-  claim steps_between(old @beetle.cell, @beetle.cell) <= 3 and @beetle.cell.is_floor()
-
-  // It dashes just when that's planned, and then not for 25 ticks. Otherwise it can only step.
-  claim @beetle.planned_dash is none and @beetle.heading == old @beetle.heading
-  claim if old @beetle.planned_dash is some(direction) {
-    is_dash(old @beetle.cell, @beetle.cell, direction)
-      and @now >= old @beetle.next_dash_at
-      and @beetle.next_dash_at == @now + 25
-  } else {
-    steps_between(old @beetle.cell, @beetle.cell) <= 1
-      and @beetle.next_dash_at == old @beetle.next_dash_at
-  }
-
-  // Only the cushion, the chalk or a hit cuts a dash short.
-  claim if old @beetle.planned_dash is some(direction) {
-    steps_between(old @beetle.cell, @beetle.cell) == 3
-      or @beetle.cell.neighbor(direction) is none
-      or @beetle.cell == old @chalk.cell
-      or @lives < old @lives
-  }
-
-  // The beetle never jumps the chalk, or a ball unless it's dazed.
-  claim every cell: Cell {
-    if is_crossed(cell, old @beetle.cell, @beetle.cell) {
-      cell != old @chalk.cell
-        and (@now < old @dazed_until
-          or not (is_on_cell(old @balls, cell) or is_on_cell(@balls, cell)))
-    }
-  }
 
   // Chalk is gathered just when the beetle is on it, and scores what it has earned.
   claim follows_chalk_rule(old @chalk, self, crosses_refuge(old @beetle.cell, self))
@@ -344,44 +284,6 @@ pub fn Game.tick(edit self) {
   @look_for_hit(unrolled)
   @look_for_chalk()
   @look_for_den()
-}
-
-// Takes the dash that's planned, or else any step that's due.
-fn Game.move_beetle(edit self, unrolled: [Ball]) {
-  claim identical(self, Game { ..old self, beetle: @beetle, chalk: @chalk })
-
-  direction = @beetle.planned_dash else {
-    @beetle.take_step(@now)
-    return
-  }
-
-  var end = @beetle.cell
-  for _ in 0..dash_cells {
-    end = end.neighbor(direction) else break
-    if @ground(end) is :safe { @chalk.record_touch() }
-
-    // A hit ends the dash, so that a life is only ever lost in the cell where the ball is.
-    if end == @chalk.cell or @is_hit_on(end, unrolled) { break }
-  }
-
-  @beetle.take_dash(end, @now)
-}
-
-spec fn steps_between(from: Cell, to: Cell) -> Int {
-  (to.column - from.column).abs() + (to.row - from.row).abs()
-}
-
-// Says that `to` is at least a cell from `from`, straight along this direction.
-spec fn is_dash(from: Cell, to: Cell, direction: Direction) -> Bool {
-  ahead = direction.across * (to.column - from.column) + direction.downward * (to.row - from.row)
-  1 <= ahead and ahead == steps_between(from, to)
-}
-
-// Says that this cell is between the ends of a straight move. A step has no such cell.
-spec fn is_crossed(cell: Cell, from: Cell, to: Cell) -> Bool {
-  cell != from
-    and cell != to
-    and steps_between(from, cell) + steps_between(cell, to) == steps_between(from, to)
 }
 
 // Says that the beetle went over a safe cell on its way from this one.

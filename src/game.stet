@@ -1,4 +1,7 @@
 // The rules of one game. Time is counted in ticks, and nothing here knows about the screen.
+//
+// This file has the state, and the order of a tick. Each part has one subject's code, and a spec
+// function that says what a tick does about it, which `Game.tick` claims.
 import math { pi, tau }
 import random
 import ./ball { Ball, at_angle, nearest, toward }
@@ -8,17 +11,11 @@ import ./den { Den, Dens }
 import ./floor { Cell, Direction, Point, half_length, half_width }
 import ./territory { Territory, spares_more }
 
-part game/balls, game/safety, game/hits, game/moves, game/shoves, game/chalk_rules
+part game/balls, game/safety, game/hits, game/moves, game/shoves, game/chalk_rules, game/den_rules
 
 pub const ticks_per_second = 25
 
 pub const starting_lives = 3
-
-// How long the player is told what a den won.
-const prize_ticks = 50
-
-// What a den won. It has no life if the beetle had lost none.
-pub data Prize { points: Int, has_life: Bool, until: Int }
 
 pub type Game {
   pub readonly now: Int = 0,
@@ -82,23 +79,6 @@ pub fn Game.is_over(self) -> Bool { @lives == 0 }
 
 pub fn Game.score(self) -> Int { @chalk.score + @dens.score }
 
-// Returns whether this ball's territory reaches a cell of the den.
-pub fn Game.is_stray(self, ball: Ball) -> Bool {
-  claim result
-    == (@dens.current is some(current) and not every cell: Cell {
-      if current.has(cell) { ball.territory.spares(cell) }
-    })
-
-  @dens.current is some(den) and not den.is_spared_by(ball.territory)
-}
-
-pub fn Game.strays(self) -> List<Ball> { @balls.filter(ball => @is_stray(ball)) }
-
-// Returns the prize of a den that was just won.
-pub fn Game.recent_prize(self) -> Prize? {
-  if @prize is some(prize) and @now < prize.until { prize } else { none }
-}
-
 pub fn Game.tick(edit self) {
   require not @is_over()
   claim @now == old @now + 1
@@ -108,15 +88,8 @@ pub fn Game.tick(edit self) {
   claim follows_hit_rule(old self, self)
   claim keeps_shove_wait(old self, self)
   claim follows_chalk_rule(old @chalk, self, crosses_refuge(old @beetle.cell, self))
-
-  // A den is won just when the beetle is in it and it's all safe, and another appears if it can.
   claim follows_den_rule(old @dens, self)
-
-  // No den is won without a shove since it appeared.
-  claim if @dens.won != old @dens.won { old @has_herded }
-  claim if @dens.current is not none {
-    @has_herded == (old @has_herded and @dens.current == old @dens.current)
-  }
+  claim follows_herding_rule(old self, self)
 
   unrolled = @roll_balls()
   @advance_clock()  // A new ball may enter now, or be announced.
@@ -130,60 +103,4 @@ pub fn Game.tick(edit self) {
   @look_for_hit(unrolled)
   @look_for_chalk()
   @look_for_den()
-}
-
-fn Game.look_for_den(edit self) {
-  claim identical(self, Game {
-    ..old self,
-    dens: @dens,
-    lives: @lives,
-    prize: @prize,
-    has_herded: @has_herded,
-  })
-
-  claim follows_den_rule(old @dens, self)
-  claim @lives == old @lives + if wins(old @dens.current, self) and old @lives < 3 { 1 } else { 0 }
-
-  if @dens.current is some(current) and current.has(@beetle.cell) and @is_clear(current) {
-    has_life = @lives < starting_lives
-    if has_life { @lives += 1 }
-    @dens.win(@balls.size)
-    @prize = Prize { points: den.worth(@balls.size), has_life, until: @now + prize_ticks }
-  }
-
-  if @dens.current is none { @has_herded = proof_only(false) }
-  @dens.place(first_ball.territory, @balls)
-}
-
-fn Game.is_clear(self, den: Den) -> Bool {
-  claim result == every cell: Cell {
-    if den.has(cell) { @ground(cell) is :safe }
-  }
-
-  den.cells().all(cell => @ground(cell) is :safe)
-}
-
-// Says that a den that's won scores 3 for each ball in play, and that any other stays where it is.
-// If that leaves none, the next appears, unless there's no place for it.
-spec fn follows_den_rule(before: Dens, game: Game) -> Bool {
-  after = game.dens
-  is_placed = after.is_well_placed(first_ball.territory, game.balls)
-  if wins(before.current, game) {
-    after.score == before.score + 3 * game.balls.size
-      and after.won == before.won + 1
-      and after.last_won == before.current
-      and is_placed
-  } else {
-    after.score == before.score
-      and after.won == before.won
-      and after.last_won == before.last_won
-      and if before.current is none { is_placed } else { after.current == before.current }
-  }
-}
-
-// Says that there's a den, that the beetle is on one of its nine cells, and that they're all safe.
-spec fn wins(current: Den?, game: Game) -> Bool {
-  current is some(den) and den.has(game.beetle.cell) and every cell: Cell {
-    if den.has(cell) { game.ground(cell) is :safe }
-  }
 }

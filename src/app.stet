@@ -13,8 +13,6 @@ pub type App {
   pub readonly phase: Phase = :title,
   // The highest score of the games that have ended.
   pub readonly best: Int = 0,
-  // How many frames had been sent when a game was last held up.
-  pub frozen_frame: Int = 0,
   seeds: random.Rng,
 }
 

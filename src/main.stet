@@ -7,7 +7,6 @@ import screen_io { ScreenIo }
 import terminal
 import extra/term_ui as ui
 import ./app { App }
-import ./traffic { Traffic, Watch, WatchedScreen }
 import ./view
 
 // Safe Inside the Ellipse: dodge the balls, shove them into line, and gather chalk.
@@ -23,19 +22,11 @@ const time_to_stop = 5s
 // Takes over the terminal, runs the view until it ends, and then puts the terminal back.
 fn run_on_screen(edit app: App) -> ui.Ending {
   (ending, received) =
-    terminal.full_screen(time_to_stop, screen => with ScreenIo = screen.io() { run_view(edit app) })
+    terminal.full_screen(time_to_stop, screen => with ScreenIo = screen.io() { view.run(edit app) })
 
   // If a signal stopped the program, it exits by that signal once main has returned.
   if received is some(signal) { Signals.exit_with_signal(signal) }
   ending
-}
-
-fn run_view(edit app: App) -> ui.Ending {
-  with Watch = Traffic {}, ScreenIo = WatchedScreen {} {
-    ui.run(edit app, ui.Options { uses_mouse: false }, (edit draft, edit provider) => {
-      with ui.View = edit provider { view.show(edit draft, Watch.latest()) }
-    })
-  }
 }
 
 fn main() -> u8 {

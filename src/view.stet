@@ -1,4 +1,5 @@
 // What the screen shows, and what each key does.
+import screen_io { ScreenIo }
 import extra/term_ui as ui
 import extra/tui { Key, Run, Style }
 import ./app { App, Phase }
@@ -8,14 +9,10 @@ import ./floor { Direction }
 import ./game { Game, starting_lives, ticks_per_second }
 import ./scene
 import ./title
-import ./traffic { Traffic }
+
+part view/hold_up, view/ctrl_z
 
 const tick_time = 1s / ticks_per_second
-
-// A game that goes this long without a tick is held up. A delay of a fifth of a second leaves 240
-// ms between ticks at most. A terminal that takes no output for half a second leaves over 300, even
-// though it's only noticed at the next change to the picture.
-const held_up_time = 300ms
 
 // The table has a line above it and two below.
 const needed_rows = canvas.rows + 3
@@ -27,17 +24,24 @@ table walking_keys(direction: Direction) -> [Key; 3] {
   :right => [:right, :char('d'), :char('l')]
 }
 
-// This runs again after every key or timer, so the state changes only inside a handler.
-pub fn show(edit app: App, traffic: Traffic) {
-  // Ctrl-Z is passed on, so that it still suspends the program.
-  ui.intercept_keys(event => {
-    if event is :key(:char('z'), :ctrl) { app.pause() }
-    false
-  })
+// Runs the view until the player quits. It watches what passes to and from the terminal, for two
+// things that term_ui doesn't tell a view.
+pub fn run(edit app: App) -> ui.Ending {
+  with FrozenScreen = Freeze {}, ScreenIo = FrameWatcher {} {
+    with LatestKeys = KeysRead {}, ScreenIo = KeyWatcher {} {
+      ui.run(edit app, ui.Options { uses_mouse: false }, (edit draft, edit provider) => {
+        with ui.View = edit provider { show(edit draft) }
+      })
+    }
+  }
+}
 
+// This runs again after every key or timer, so the state changes only inside a handler.
+fn show(edit app: App) {
+  pause_at_ctrl_z(edit app)
   ui.with_size((columns, rows) => {
     if columns >= canvas.columns and rows >= needed_rows {
-      handle_events(edit app, traffic)
+      handle_events(edit app)
       centered(() => draw(app))
     } else {
       if ui.after("too small", 0s) { app.pause() }
@@ -55,7 +59,7 @@ fn is_pressed(key: Key) -> Bool {
   ui.is_pressed(key) or (key is :char(letter) and ui.is_pressed(:char(letter.upper_ascii())))
 }
 
-fn handle_events(edit app: App, traffic: Traffic) {
+fn handle_events(edit app: App) {
   match app.phase {
     :playing => {
       for direction in Direction.all {
@@ -68,7 +72,7 @@ fn handle_events(edit app: App, traffic: Traffic) {
       if is_pressed(:char(' ')) { app.game.shove() }
       if is_pressed(:char('p')) { app.pause() }
       if is_pressed(:char('q')) { app.pause(:asking) }
-      keep_time(edit app, traffic)
+      keep_time(edit app)
     }
     :paused => {
       if is_pressed(:char('p')) or is_pressed(:enter) { app.play() }
@@ -78,15 +82,7 @@ fn handle_events(edit app: App, traffic: Traffic) {
       if is_pressed(:char('p')) or is_pressed(:enter) { app.play() }
       if is_pressed(:char('y')) { ui.quit() }
     }
-
-    // Keys that were typed at the frozen screen arrive here, though they were meant for the game.
-    // So p doesn't resume it, and q only quits once this pause has been shown.
-    :held_up => {
-      if is_pressed(:enter) { app.play() }
-
-      // The key is asked for first, since term_ui only offers one that the last frame asked for.
-      if is_pressed(:char('q')) and traffic.frames > app.frozen_frame { ui.quit() }
-    }
+    :held_up => handle_held_up_keys(edit app)
 
     // Space won't do here, since the player may still be shoving as the game ends.
     :title | :over => {
@@ -96,14 +92,9 @@ fn handle_events(edit app: App, traffic: Traffic) {
   }
 }
 
-// A timer that's named for the tick starts afresh with each one, and whenever the game resumes.
-fn keep_time(edit app: App, traffic: Traffic) {
-  if ui.after("held up at {app.game.now}", held_up_time) {
-    app.pause(:held_up)
-    app.frozen_frame = traffic.frames
-  }
-
-  if ui.every("tick", tick_time) and not traffic.has_ctrl_z { app.tick() }
+fn keep_time(edit app: App) {
+  pause_if_held_up(edit app)
+  if ui.every("tick", tick_time) and not LatestKeys.has_ctrl_z() { app.tick() }
 }
 
 fn centered(children: fn()) {

@@ -11,7 +11,7 @@ import ./setups {
   game_sheltered_while_dazed, game_with_closing_den, game_with_full_status, game_with_one_stray,
 }
 
-type Player { app: App, session: ui.Session, traffic: Traffic = Traffic {} }
+type Player { app: App, session: ui.Session }
 
 fn Player.new(seed: u64) -> Player {
   var player = Player { app: App(seed), session: ui.Session.new((80, 24)) }
@@ -19,10 +19,12 @@ fn Player.new(seed: u64) -> Player {
   player
 }
 
+// A Session has no terminal to watch, and shows each frame at once, so the next starts unfrozen.
 fn Player.frame(edit self) -> Frame {
-  @traffic.note_frame()
   edit app = @app
-  @session.render((edit provider) => with ui.View = edit provider { show(edit app, @traffic) })
+  with FrozenScreen = Freeze {}, LatestKeys = KeysRead {} {
+    @session.render((edit provider) => with ui.View = edit provider { show(edit app) })
+  }
 }
 
 fn Player.screen(edit self) -> Text { @frame().text() }

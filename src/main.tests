@@ -72,43 +72,61 @@ test "the largest seed shows the title" {
   expect main() == 0 and Stdout.out.contains("SAFE INSIDE THE ELLIPSE")
 }
 
+// The rest are about holds. view/hold_up.stet names three of them, which pin term_ui's order.
+
 // A stretch of time in which the terminal takes no output.
 data Hold { from: Duration, until: Duration }
 
-type HeldOutput { start: MonotonicTime, holds: List<Hold> }
+fn Hold.new(start_ms: Int, length_ms: Int) -> Hold {
+  Hold { from: Duration.from_ms(start_ms), until: Duration.from_ms(start_ms + length_ms) }
+}
+
+type HeldOutput { start: MonotonicTime, hold: Hold }
 
 HeldOutput is Stdout {
   forward write, flush
 
   fn write_unbuffered(self, data: [u8], more_ms: Int) -> Stdout.write_unbuffered {
     now = Clock.monotonic() - @start
-    if @holds.first_where(hold => hold.from <= now < hold.until) is some(hold) {
-      if tasks.sleep(hold.until - now) is not :woke { return :canceled }
+    if @hold.from <= now < @hold.until {
+      if tasks.sleep(@hold.until - now) is not :woke { return :canceled }
     }
 
     Stdout.write_unbuffered(data, more_ms)
   }
 }
 
-// Types each of the keys at its time, and sends SIGTERM at `end`.
-fn sit(edit app: App, keys: [(Duration, Str)], holds: List<Hold>, end: Duration) -> ui.Ending {
+// Presses Enter at once, types each of the keys at its time, and sends SIGTERM at `end`. The hold
+// is the only fault.
+fn play_through(hold: Hold, keys: [(Duration, Str)], end: Duration) -> (ui.Ending, App) {
+  run_as_written()
+  var app = App(7)
   with Stdin = FakeStdin { input: [], stays_open: true },
       Signals = FakeSignals.new(),
-      Stdout = HeldOutput { start: Clock.monotonic(), holds } {
+      Stdout = HeldOutput { start: Clock.monotonic(), hold } {
+    Stdin.after(0s, "\r")
     for (time, typed) in keys { Stdin.after(time, typed) }
     Signals.after(end, :term)
-    run_on_screen(edit app)
+    ending = run_on_screen(edit app)
+    (ending, app)
   }
 }
 
-fn app_after(keys: [(Duration, Str)], holds: List<Hold>, end: Duration) -> App {
-  var app = App(7)
-  expect sit(edit app, keys, holds, end) == :interrupted
+// Returns the app as it is at `end`, and expects that the keys didn't quit it.
+fn app_after(hold: Hold, keys: [(Duration, Str)], end: Duration) -> App {
+  (ending, app) = play_through(hold, keys, end)
+  expect ending == :interrupted
   app
 }
 
-// From just after Enter to the second countdown, in milliseconds.
+// The fakes deliver a key a little late, and no program could tell that from a later key.
+fn deliver_keys_on_time() { sim.set_max_delay(0ms) }
+
+// These are in milliseconds. A PlayTime is from just after Enter to the second countdown.
 type PlayTime = Int where 1 <= it <= 7000
+type LongHold = Int where 500 <= it <= 5000
+type ShortHold = Int where 0 <= it < 200
+type AnyHold = Int where 0 <= it <= 1000
 
 // Any keys but Enter and those that end the program.
 table Mashed  | keys: Str {
@@ -119,54 +137,41 @@ table Mashed  | keys: Str {
   suspend     | "\x1a"
 }
 
-type LongHold = Int where 500 <= it <= 5000
-type ShortHold = Int where 0 <= it < 200
-
 test "a hold of half a second or more pauses the game within a second" (
   start: PlayTime,
   length: LongHold,
   mashed: Mashed,
 ) {
   set_time_limit(120s)
-  run_as_written()
-  from = Duration.from_ms(start)
-  until = from + Duration.from_ms(length)
-  app = app_after([(0s, "\r"), (until - 1ms, mashed.keys)], [Hold { from, until }], until + 2s)
-  expect app.phase != :playing and 40ms * app.game.now <= from + 1s
+  hold = Hold(start, length)
+  app = app_after(hold, [(hold.until - 1ms, mashed.keys)], hold.until + 2s)
+  expect app.phase != :playing and 40ms * app.game.now <= hold.from + 1s
 }
 
 test "a hold of under a fifth of a second never pauses it" (start: PlayTime, length: ShortHold) {
   set_time_limit(120s)
-  run_as_written()
-  from = Duration.from_ms(start)
-  until = from + Duration.from_ms(length)
-  app = app_after([(0s, "\r")], [Hold { from, until }], until + 1s)
-  expect app.phase == :playing and 40ms * app.game.now >= from + 900ms
-}
-
-test "an Enter at the frozen screen plays on once the hold ends" {
-  run_as_written()
-  sim.set_max_delay(0ms)
-  (end, tick, ball_count) = each((4_990ms, 74, 0), (5_010ms, 75, 1))
-  app = app_after([(0s, "\r"), (2s, "\r")], [Hold { from: 1s, until: 3s }], end)
-  expect (app.phase, app.game.now, app.game.balls.size) == (:playing, tick, ball_count)
+  hold = Hold(start, length)
+  app = app_after(hold, [], hold.until + 1s)
+  expect app.phase == :playing and 40ms * app.game.now >= hold.from + 900ms
 }
 
 test "a hold at the title only delays the start" {
-  run_as_written()
-  app = app_after([(0s, "\r")], [Hold { from: 0s, until: 500ms }], 2510ms)
+  app = app_after(Hold { from: 0s, until: 500ms }, [], 2510ms)
   expect app.phase == :playing and app.game.now == 50
 }
 
-test "Ctrl-Z during a short hold comes before the tick that was delayed" {
-  run_as_written()
-  sim.set_max_delay(0ms)  // No program could tell a key that's delivered late from a later key.
-  until = each(4_120ms, 4_150ms)
-  app = app_after([(0s, "\r"), (4_100ms, "\x1a")], [Hold { from: 4_060ms, until }], 6s)
-  expect app.phase == :paused and app.game.now == 102
+test "an Enter at the frozen screen plays on once the hold ends" {
+  deliver_keys_on_time()
+  (end, tick, ball_count) = each((4_990ms, 74, 0), (5_010ms, 75, 1))
+  app = app_after(Hold { from: 1s, until: 3s }, [(2s, "\r")], end)
+  expect (app.phase, app.game.now, app.game.balls.size) == (:playing, tick, ball_count)
 }
 
-type AnyHold = Int where 0 <= it <= 1000
+test "Ctrl-Z during a short hold comes before the tick that was delayed" {
+  deliver_keys_on_time()
+  app = app_after(Hold { from: 4_060ms, until: each(4_120ms, 4_150ms) }, [(4_100ms, "\x1a")], 6s)
+  expect app.phase == :paused and app.game.now == 102
+}
 
 test "no tick passes after Ctrl-Z, whenever it comes in a hold" (
   start: PlayTime,
@@ -174,26 +179,21 @@ test "no tick passes after Ctrl-Z, whenever it comes in a hold" (
   after_key: AnyHold,
 ) {
   set_time_limit(120s)
-  run_as_written()
-  sim.set_max_delay(0ms)
-  from = Duration.from_ms(start)
-  pressed = from + Duration.from_ms(before_key)
-  holds: List<Hold> = [Hold { from, until: pressed + Duration.from_ms(after_key) }]
+  deliver_keys_on_time()
+  hold = Hold(start, before_key + after_key)
+  pressed = hold.from + Duration.from_ms(before_key)
 
   // A tick in the very millisecond of the key may come first.
-  as_pressed = app_after([(0s, "\r")], holds, pressed + 1ms)
-  later = app_after([(0s, "\r"), (pressed, "\x1a")], holds, pressed + 2s)
+  as_pressed = app_after(hold, [], pressed + 1ms)
+  later = app_after(hold, [(pressed, "\x1a")], pressed + 2s)
   expect later.phase != :playing and later.game.now <= as_pressed.game.now
 }
 
 test "a q at the frozen screen doesn't quit, but one does as soon as the pause is shown" {
-  run_as_written()
-  sim.set_max_delay(0ms)
-  holds: List<Hold> = [Hold { from: 4s, until: each(4_400ms, 6s) }]
-  var app = App(7), keys: List<(Duration, Str)> = [(0s, "\r"), (4_100ms, "q")]
-  expect app_after(keys, holds, 7s).phase == :held_up
-  keys.push((holds[0].until + 20ms, "q"))
-  expect sit(edit app, keys, holds, 7s) == :quit
+  deliver_keys_on_time()
+  hold = Hold { from: 4s, until: each(4_400ms, 6s) }
+  expect app_after(hold, [(4_100ms, "q")], 7s).phase == :held_up
+  expect play_through(hold, [(4_100ms, "q"), (hold.until + 20ms, "q")], 7s).0 == :quit
 }
 
 test "no q quits while the screen shows a game being played, however long it's held" (
@@ -202,14 +202,12 @@ test "no q quits while the screen shows a game being played, however long it's h
   presses: List<AnyHold>,
 ) {
   set_time_limit(120s)
-  run_as_written()
-  sim.set_max_delay(0ms)
-  from = Duration.from_ms(start)
-  until = from + Duration.from_ms(length)
-  var app = App(7), keys: List<(Duration, Str)> = [(0s, "\r")]
+  deliver_keys_on_time()
+  hold = Hold(start, length)
+  var keys = List<(Duration, Str)>()
   for press in presses.first_items(5).sorted() {
-    keys.push((min(from + Duration.from_ms(press), until), "q"))
+    keys.push((min(hold.from + Duration.from_ms(press), hold.until), "q"))
   }
 
-  expect sit(edit app, keys, [Hold { from, until }], until + 1s) == :interrupted
+  expect play_through(hold, keys, hold.until + 1s).0 == :interrupted
 }

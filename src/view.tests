@@ -13,21 +13,36 @@ import ./setups {
 
 type Player { app: App, session: ui.Session }
 
+// The player has just pressed Enter.
 fn Player.new(seed: u64) -> Player {
-  var player = Player { app: App(seed), session: ui.Session.new((80, 24)) }
+  var player = player_at_title(seed)
   player.press("\r")
   player
 }
 
-// A Session has no terminal to watch, and shows each frame at once, so the next starts unfrozen.
-fn Player.frame(edit self) -> Frame {
-  edit app = @app
-  with FrozenScreen = Freeze {}, LatestKeys = KeysRead {} {
-    @session.render((edit provider) => with ui.View = edit provider { show(edit app) })
-  }
+fn player_at_title(seed: u64) -> Player {
+  Player { app: App(seed), session: ui.Session.new((80, 24)) }
 }
 
-fn Player.screen(edit self) -> Text { @frame().text() }
+fn player_at(phase: Phase, seed: u64 = 1) -> Player {
+  var player = if phase is :title { player_at_title(seed) } else { Player(seed) }
+  match phase {
+    :title | :playing => {}
+    :paused => player.press("p")
+    :held_up => player.hold_up(1s)
+    :asking => player.press("q")
+    :over => player.play_to_end()
+  }
+
+  expect player.app.phase == phase
+  player
+}
+
+fn player_in(game: Game) -> Player {
+  var player = Player(1)
+  player.app.game = game
+  player
+}
 
 fn Player.press(edit self, keys: Str) {
   @session.send_keys(keys)
@@ -41,10 +56,72 @@ fn Player.wait(edit self, ticks: Int) {
   }
 }
 
+// Presses each key in turn, and gives its step the time that it takes.
+fn Player.walk(edit self, keys: Str) {
+  for key in keys.chars {
+    @press("{key}")
+    @wait(2)
+  }
+}
+
 // Lets time pass with nothing drawn, as it does while the program is stopped, and types meanwhile.
 fn Player.hold_up(edit self, time: Duration, keys: Str = "") {
   @session.advance(time)
   @press(keys)
+}
+
+// Shrinks the window until it's too small, presses each of the keys, and enlarges it again.
+fn Player.press_in_small_window(edit self, keys: Str) {
+  @session.resize((73, 24))
+  expect @screen().contains("needs a window")
+  for key in keys.chars { @press("{key}") }
+  @wait(5)
+  @session.resize((80, 24))
+}
+
+// Stands still until the last life is lost, without the cost of drawing each tick.
+fn Player.play_to_end(edit self) {
+  while @app.phase is :playing { @app.tick() }
+}
+
+// A Session has no terminal to watch, and shows each frame at once, so the next starts unfrozen.
+fn Player.frame(edit self) -> Frame {
+  edit app = @app
+  with FrozenScreen = Freeze {}, LatestKeys = KeysRead {} {
+    @session.render((edit provider) => with ui.View = edit provider { show(edit app) })
+  }
+}
+
+fn Player.screen(edit self) -> Text { @frame().text() }
+
+fn Player.status(edit self) -> Text { copy @screen().lines()[0].trim() }
+
+fn Player.message(edit self) -> Text { copy @screen().lines()[22].trim() }
+
+fn Player.help(edit self) -> Text { copy @screen().lines()[23].trim() }
+
+// Returns the two characters that the screen shows in the beetle's cell.
+fn Player.beetle(edit self) -> Text {
+  cell = copy @app.game.beetle.cell
+  line = @screen().lines()[11 + cell.row].char_list()
+  "{line[39 + 2 * cell.column]}{line[40 + 2 * cell.column]}"
+}
+
+// Returns the column and row at which the screen first shows this text.
+fn Player.find(edit self, text: Str) -> (Int, Int)? {
+  for row, line in @screen().lines() {
+    if line.cut_text(text) is (before, some(_)) { return (before.char_count(), row) }
+  }
+
+  none
+}
+
+// Returns the beetle's column and row after each of the next few ticks.
+fn Player.track(edit self, ticks: Size) -> List<(Int, Int)> {
+  List.filled_by(ticks, _ => {
+    @wait(1)
+    (Int(@app.game.beetle.cell.column), Int(@app.game.beetle.cell.row))
+  })
 }
 
 // Returns the cells in whose left half the screen shows `char`.
@@ -84,19 +161,6 @@ test "capitals walk, pause, resume and quit" {
   expect player.session.has_quit()
 }
 
-fn player_at(phase: Phase, seed: u64 = 1) -> Player {
-  if phase is :title {
-    return Player { app: App(seed), session: ui.Session.new((80, 24)) }
-  }
-
-  var player = Player(seed)
-  if phase is :paused { player.press("p") }
-  if phase is :held_up { player.hold_up(1s) }
-  if phase is :asking { player.press("q") }
-  while player.app.phase != phase { player.app.tick() }
-  player
-}
-
 table quitting_letter(phase: Phase, is_too_small: Bool) -> Char? {
   :playing | false => none
   :asking  | false => 'y'
@@ -116,20 +180,6 @@ test "each capital does what its small letter does, and one letter at most quits
 
     expect outcomes[0] == outcomes[1]
     expect outcomes[1].2 == (quitting_letter(phase, is_too_small: columns < 74) == letter)
-  }
-}
-
-// Returns the two characters that the screen shows in the beetle's cell.
-fn Player.beetle(edit self) -> Text {
-  cell = copy @app.game.beetle.cell
-  line = @screen().lines()[11 + cell.row].char_list()
-  "{line[39 + 2 * cell.column]}{line[40 + 2 * cell.column]}"
-}
-
-fn Player.walk(edit self, keys: Str) {
-  for key in keys.chars {
-    @press("{key}")
-    @wait(2)
   }
 }
 
@@ -212,7 +262,7 @@ test "the screen has the table as it's drawn, in its colors, under a true status
         and (game.announced?.ball.territory.spares(cell) else true)
     })
 
-    status = player.screen().lines()[0].trim().replace("♥ ", "♥").replace("♡ ", "♡")
+    status = player.status().replace("♥ ", "♥").replace("♡ ", "♡")
     expect status.contains("Balls {game.balls.size}   Safe cells {safe_count} ")
     expect status.ends_with(" " + "♥".repeat(game.lives) + "♡".repeat(3 - game.lives))
   }
@@ -253,14 +303,9 @@ test "a window that's too small pauses the game" {
   expect player.app.game.now == 10
 }
 
-test "it doesn't skip the title or the final score" {
-  var player = Player { app: App(1), session: ui.Session.new((80, 24)) }
+test "a window that's too small doesn't skip the title or the final score" {
   phase = each(Phase.title, :over)
-  if phase is :over {
-    player.press("\r")
-    while player.app.phase is :playing { player.app.tick() }
-  }
-
+  var player = player_at(phase)
   player.session.resize((73, 24))
   player.wait(2)
   expect player.app.phase == phase
@@ -268,7 +313,7 @@ test "it doesn't skip the title or the final score" {
 
 test "after the last life the table stands still, until Enter starts a new game" {
   var player = Player(1)
-  while player.app.phase is :playing { player.app.tick() }
+  player.play_to_end()
   ended_at = player.app.game.now
   player.wait(5)
   expect player.screen().contains("Squashed!") and player.app.game.now == ended_at
@@ -280,11 +325,7 @@ test "after the last life the table stands still, until Enter starts a new game"
 
 test "an arrow shows the aim, and Space shoves and briefly shades just the new territory" {
   var player = Player(1)
-  for _ in 0..4 {
-    player.press("w")
-    player.wait(2)
-  }
-
+  player.walk("wwww")
   while not player.screen().contains("↑") { player.wait(1) }
   player.press(" ")
   ball = player.app.game.balls[0]
@@ -304,11 +345,7 @@ test "walking to the chalk scores it, and another piece appears" {
   player.wait(75)
   expect cells_showing(player.screen(), '[') == [Cell { column: 4, row: 8 }]
   expect player.screen().contains("Score 0   Next chalk +2")
-  for key in "ddddssssssss".chars {
-    player.press("{key}")
-    player.wait(2)
-  }
-
+  player.walk("ddddssssssss")
   expect player.screen().contains("Score 2   Next chalk +1")
   expect player.screen().contains("Touch the dotted refuge, and the next chalk is worth 2.")
   expect cells_showing(player.screen(), '[') == [player.app.game.chalk.cell]
@@ -332,11 +369,13 @@ test "the bonus is offered, and no touch is asked for, just while the chalk's ow
   expect player.status().contains("Next chalk +1 ")
 }
 
-test "the advice follows the game: shelter, then run, and herd once the refuge is small" {
+test "after a touch, and with no den, the advice is to run for the chalk" {
   var player = Player(1)
   player.wait(75)
   expect player.screen().contains("Watch for a gap")
+}
 
+test "it's the den that brings the advice on strays, and not a small refuge" {
   var small_refuges = 0
   for seed in 1..=20 {
     var game = Game(u64(seed))
@@ -357,7 +396,7 @@ test "the advice follows the game: shelter, then run, and herd once the refuge i
 }
 
 test "the title gives the rules, and waits for Enter" {
-  var player = Player { app: App(1), session: ui.Session.new((80, 24)) }
+  var player = player_at(:title)
   player.wait(10)
   expect player.screen().contains("SAFE INSIDE THE ELLIPSE") and player.app.game.now == 0
   expect player.screen().contains("While you are safe on it, you curl up like this: @@.")
@@ -414,14 +453,10 @@ test "Ctrl-Z leaves any other screen as it was" {
 
 test "the best score outlasts a worse game" {
   var player = Player(1)
-  for key in "ddddssssssss".chars {
-    player.press("{key}")
-    player.wait(2)
-  }
-
-  while player.app.phase is :playing { player.app.tick() }
+  player.walk("ddddssssssss")
+  player.play_to_end()
   player.press("\r")
-  while player.app.phase is :playing { player.app.tick() }
+  player.play_to_end()
   expect player.screen().contains("Score 0: 0 pieces of chalk and 0 dens. Best 1.")
 }
 
@@ -444,14 +479,6 @@ test "long games of random keys can always be drawn, and never lose a life on a 
     }
   }
 }
-
-fn player_in(game: Game) -> Player {
-  var player = Player(1)
-  player.app.game = game
-  player
-}
-
-fn Player.status(edit self) -> Text { copy @screen().lines()[0].trim() }
 
 test "a den that's cleared just before a pause is won on the first tick after it" {
   var player = player_in(game_dazed_in_den())
@@ -530,8 +557,6 @@ test "with no den, nothing is marked and the arrow is plain, up to the second ba
 
   expect arrows_seen > 0
 }
-
-fn Player.message(edit self) -> Text { copy @screen().lines()[22].trim() }
 
 test "the advice is to run to a den with no strays, and then for 50 ticks says what it won" {
   (lives, news) =
@@ -618,14 +643,6 @@ test "the final score fits 74 columns with four digits in each of its numbers" {
   player.wait(1)
   expect player.message()
     == "Squashed! Score 9999: 1,000 pieces of chalk and 1,000 dens. Best 9999."
-}
-
-// Returns the beetle's column and row after each of the next few ticks.
-fn Player.track(edit self, ticks: Size) -> List<(Int, Int)> {
-  List.filled_by(ticks, _ => {
-    @wait(1)
-    (Int(@app.game.beetle.cell.column), Int(@app.game.beetle.cell.row))
-  })
 }
 
 test "f dashes three cells on the tick after a step, and the next step comes 2 ticks later" {
@@ -749,8 +766,7 @@ test "an f in a pause is ignored, and a dash that's waiting outlasts one" {
 test "the line of keys has the dash" {
   var player = player_at(each(Phase.title, :playing))
   player.session.resize((74, 24))
-  expect player.screen().lines()[23].trim()
-    == "arrows walk   f dash   space shove   p pause   q quit"
+  expect player.help() == "arrows walk   f dash   space shove   p pause   q quit"
 }
 
 test "a game that's held up for half a second pauses, and only Enter resumes it" {
@@ -760,7 +776,7 @@ test "a game that's held up for half a second pauses, and only Enter resumes it"
   player.press("pP")
   player.wait(50)
   expect player.message() == "Paused: the screen was held up" and player.app.game.now == 25
-  expect player.screen().lines()[23].trim() == "enter resume   q quit"
+  expect player.help() == "enter resume   q quit"
 
   player.press("\r")
   player.wait(49)
@@ -810,7 +826,7 @@ test "q pauses a game and asks, and then only y quits" {
   player.wait(125)
   expect not player.session.has_quit() and player.app.game.now == 30
   expect player.message() == "Quit this game?"
-  expect player.screen().lines()[23].trim() == "y quit   p or enter resume"
+  expect player.help() == "y quit   p or enter resume"
 
   player.press(each("p", "P", "\r"))
   player.press("y")
@@ -891,17 +907,6 @@ test "presses that are 120 ms apart all count" {
   expect player.track(10).last() == (5, 0)
 }
 
-// Returns the column and row at which the screen first shows this text.
-fn Player.find(edit self, text: Str) -> (Int, Int)? {
-  for row, line in @screen().lines() {
-    if line.cut_text(text) is (before, some(_)) { return (before.char_count(), row) }
-  }
-
-  none
-}
-
-fn Player.help(edit self) -> Text { copy @screen().lines()[23].trim() }
-
 test "the table is in the middle of the window, and a resize that leaves room doesn't pause" {
   var player = Player { app: App(7), session: ui.Session.new((120, 40)) }
   player.press("\r")
@@ -910,15 +915,6 @@ test "the table is in the middle of the window, and a resize that leaves room do
   expect player.find("Score") == (3, 0) and player.find("@@") == (39, 11)
   player.wait(1)
   expect player.app.phase == :playing and player.app.game.now == 1
-}
-
-// Shrinks the window until it's too small, presses each of the keys, and enlarges it again.
-fn Player.press_in_small_window(edit self, keys: Str) {
-  @session.resize((73, 24))
-  expect @screen().contains("needs a window")
-  for key in keys.chars { @press("{key}") }
-  @wait(5)
-  @session.resize((80, 24))
 }
 
 test "the question on quitting waits behind a window that's too small" {

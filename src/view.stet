@@ -1,5 +1,5 @@
 // Runs the game on a screen, and keeps its time. The parts have the keys, the layout, the wording,
-// and the two pauses that have to watch the terminal.
+// the pauses and the hold-up.
 import screen_io { ScreenIo }
 import extra/term_ui as ui
 import extra/tui { Key, Run, Style }
@@ -11,7 +11,7 @@ import ./game { Game, starting_lives, ticks_per_second }
 import ./scene
 import ./title
 
-part view/keys, view/layout, view/messages, view/hold_up, view/ctrl_z
+part view/keys, view/layout, view/messages, view/pauses, view/hold_up
 
 const tick_time = 1s / ticks_per_second
 
@@ -35,12 +35,7 @@ fn show(edit app: App) {
       handle_events(edit app)
       centered(() => draw(app))
     } else {
-      if ui.after("too small", 0s) { app.pause() }
-      ui.text(
-        "The table needs a window of {canvas.columns} by {needed_rows}. Enlarge it, or press q to quit."
-      )
-
-      if is_pressed(:char('q')) { ui.quit() }
+      ask_for_room(edit app)
     }
   })
 }

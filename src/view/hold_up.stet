@@ -8,8 +8,8 @@
 // 3. It gives the view those keys. So they land in the pause, though they were meant for the game.
 // 4. It sends the next frame, which is the first to show the pause.
 //
-// This file and ctrl_z.stet rely on that order, which term_ui doesn't document. These tests in
-// main.tests pin it, and test/hold.py tries holds on a real terminal:
+// This file relies on that order, and so does Ctrl-Z in pauses.stet, but term_ui doesn't document
+// it. These tests in main.tests pin it, and test/hold.py tries holds on a real terminal:
 //
 // - 1 before 2: "Ctrl-Z during a short hold comes before the tick that was delayed"
 // - 2 before 3: "an Enter at the frozen screen plays on once the hold ends"

@@ -1,5 +1,16 @@
-// Ctrl-Z pauses the game before it suspends the program, and no tick passes once it has been read.
+// The pauses that are watched for on every screen: a window that's too small, and Ctrl-Z. Those by
+// p and q are in keys.stet.
 part of view
+
+// This takes the place of the whole screen, so the only key that works is q.
+fn ask_for_room(edit app: App) {
+  if ui.after("too small", 0s) { app.pause() }
+  ui.text(
+    "The table needs a window of {canvas.columns} by {needed_rows}. Enlarge it, or press q to quit."
+  )
+
+  if is_pressed(:char('q')) { ui.quit() }
+}
 
 const ctrl_z_byte = 0x1a
 

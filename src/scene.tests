@@ -20,6 +20,17 @@ fn halves_of(cell: Cell) -> [Place; 2] {
   [(36 + 2 * cell.column, 10 + cell.row), (37 + 2 * cell.column, 10 + cell.row)]
 }
 
+// A braille dot's column and row, with two columns and four rows to a character.
+type Dot = (Int, Int)
+
+fn dot_at(point: Point) -> Dot {
+  (74 + Int(point.x).floor_div(500), 40 + (point.y + 1000).floor_div(500))
+}
+
+fn beside(ball: Ball, way: Direction) -> Point {
+  Point { x: ball.at.x + 2000 * way.across, y: ball.at.y + 2000 * way.downward }
+}
+
 data Glyph { char: Char, style: Style }
 type Picture { rows: List<List<Glyph>> }
 
@@ -54,6 +65,28 @@ fn Picture.places_of(self, is_wanted: fn(Glyph) -> Bool) -> Set<Place> {
   places
 }
 
+// Returns the dots of the characters that have this color.
+fn Picture.dots(self, color: Color) -> Set<Dot> {
+  // This is Unicode's order for the bits of a braille character.
+  offsets = [(0, 0), (0, 1), (0, 2), (1, 0), (1, 1), (1, 2), (0, 3), (1, 3)]
+  var dots = Set<Dot>()
+  for place in @places_of(glyph => glyph.style.color == color and glyph.char is '⠁'..='⣿') {
+    for bit, (x, y) in offsets {
+      if (Int(@at(place).char) >> bit) % 2 == 1 { dots.add((2 * place.0 + x, 4 * place.1 + y)) }
+    }
+  }
+
+  dots
+}
+
+// Returns the picture's characters from one cell to another, as a terminal with NO_COLOR shows
+// them.
+fn Picture.text(self, top_left: (Int, Int), bottom_right: (Int, Int)) -> List<Text> {
+  @rows[10 + top_left.1..11 + bottom_right.1].map(glyphs => {
+    glyphs[36 + 2 * top_left.0..38 + 2 * bottom_right.0].map(glyph => "{glyph.char}").join("")
+  })
+}
+
 fn Glyph.is_ball(self) -> Bool { @char is '●' | '◆' | '✱' }
 
 fn Glyph.is_arrow(self) -> Bool { @char is '←'..='↓' | '⇐'..='⇓' }
@@ -61,6 +94,25 @@ fn Glyph.is_arrow(self) -> Bool { @char is '←'..='↓' | '⇐'..='⇓' }
 fn Glyph.is_box(self) -> Bool { @char is '□' | '⊡' | '⊠' | '▨' }
 
 fn Glyph.is_bracket(self) -> Bool { @char is '(' | ')' }
+
+// Black and white are 1 apart.
+fn Glyph.stands_out(self) -> Bool {
+  (ink, behind) = (look_of(@style.color), look_of(@style.background))
+  (ink.0 - behind.0).hypot(ink.1 - behind.1).hypot(ink.2 - behind.2) > 0.25
+}
+
+// Returns one of the 256 colors in Oklab, where distance is how different two colors look.
+fn look_of(color: Color) -> (F64, F64, F64) {
+  :numbered(number) = color else panic("the table is drawn in numbered colors")
+  levels: [u8; 6] = [0, 95, 135, 175, 215, 255]
+  n = Int(number)
+  if n >= 232 {
+    gray = u8(8 + 10 * (n - 232))
+    return colors.rgb(gray, gray, gray).to_oklab()
+  }
+
+  colors.rgb(levels[(n - 16) / 36], levels[(n - 16) / 6 % 6], levels[(n - 16) % 6]).to_oklab()
+}
 
 // Plays a game that chases chalk, with detours and shoves at random. Returns it as it was before
 // each tick and at the end.
@@ -84,6 +136,66 @@ fn played(seed: u64) -> List<Game> {
 fn sample() -> List<Game> {
   [u64(1), 2, 3, 4, 5, 6].flat_map(seed => played(seed).filter(game => game.now % 23 == 0))
 }
+
+// Works out how a cell's floor should look from the territories, without asking `Game.ground`.
+fn expected_look(game: Game, cell: Cell) -> (Color, Str) {
+  if game.shaded() is some(territory) and not territory.spares(cell) {
+    (shade_color(territory.shape()), "░░")
+  } else if game.balls.any(ball => not ball.territory.spares(cell)) {
+    (plain_felt.background, "  ")
+  } else if game.announced is some(next) and not next.ball.territory.spares(cell) {
+    (closing_felt.background, "× ")
+  } else {
+    (safe_felt.background, "· ")
+  }
+}
+
+// Works out whether a ball reaches the den from its territory, without asking `Game.is_stray`.
+fn reaches_den(game: Game, ball: Ball) -> Bool {
+  middle = game.dens.current?.middle else return false
+  floor.cells.any(cell => {
+    cell.center().distance_squared(middle.center()) < 3000 * 3000
+      and not ball.territory.spares(cell)
+  })
+}
+
+const palettes = [ColorSupport.ansi16, :ansi256]
+
+fn floor_colors() -> List<Color> {
+  [plain_felt, safe_felt, closing_felt].map(felt => felt.background) + Shape.all.map(shade_color)
+}
+
+// The floor.
+
+test "each cell has the color and the pattern of its kind of floor" {
+  var patterns_seen = Set<Text>()
+  for game in sample() {
+    picture = Picture(game)
+    for cell in floor.cells {
+      if cell == game.beetle.cell or cell == game.chalk.cell { continue }
+
+      (background, pattern) = expected_look(game, cell)
+      for half, place in halves_of(cell) {
+        Glyph { char, style } = picture.at(place)
+        if char.is_digit() { continue }
+
+        is_drawn_over = picture.at(place).is_ball()
+          or picture.at(place).is_box()
+          or picture.at(place).is_bracket()
+          or picture.at(place).is_arrow()
+          or char is '⠁'..='⣿'
+        expect style.background == background
+        expect is_drawn_over or char == pattern.char_list()[half]
+      }
+
+      patterns_seen.add(pattern)
+    }
+  }
+
+  expect patterns_seen.size == 4
+}
+
+// Balls.
 
 test "each ball is drawn just where it is, with the sign for its kind of territory" {
   var signs_seen = Set<Char>()
@@ -119,6 +231,15 @@ test "no ball is ever seen on the colors of a refuge" {
   }
 }
 
+test "a ball's tail is where it has just been, in its own color" {
+  var game = Game(1)
+  for _ in 0..90 { game.tick() }
+  picture = Picture(game)
+  color = picture.at(place_at(Point { x: -12_500, y: -13_000 })).style.color
+  tail = List.filled_by(6, i => dot_at(Point { x: -13_200 - 700 * i, y: -13_000 }))
+  expect color == ball_color(:around_middle) and picture.dots(color) == Set.of(tail)
+}
+
 test "a life is only lost to a ball that's seen in the beetle's cell, just before or after" {
   moments = played(u64(each(1..=10)))
   var hits = 0, lives_won = 0
@@ -148,26 +269,7 @@ test "a life is only lost to a ball that's seen in the beetle's cell, just befor
   expect hits == 3 + lives_won
 }
 
-// A braille dot's column and row, with two columns and four rows to a character.
-type Dot = (Int, Int)
-
-fn dot_at(point: Point) -> Dot {
-  (74 + Int(point.x).floor_div(500), 40 + (point.y + 1000).floor_div(500))
-}
-
-// Returns the dots of the characters that have this color.
-fn Picture.dots(self, color: Color) -> Set<Dot> {
-  // This is Unicode's order for the bits of a braille character.
-  offsets = [(0, 0), (0, 1), (0, 2), (1, 0), (1, 1), (1, 2), (0, 3), (1, 3)]
-  var dots = Set<Dot>()
-  for place in @places_of(glyph => glyph.style.color == color and glyph.char is '⠁'..='⣿') {
-    for bit, (x, y) in offsets {
-      if (Int(@at(place).char) >> bit) % 2 == 1 { dots.add((2 * place.0 + x, 4 * place.1 + y)) }
-    }
-  }
-
-  dots
-}
+// Countdowns, and the dotted path.
 
 // Returns the ball that enters next after this moment, and the number of ticks until it does.
 fn next_entry(moments: [Game], at: Size) -> (Ball, Int)? {
@@ -258,94 +360,7 @@ test "a later ball rolls over the characters that were dotted for it" {
   expect dotted > 30
 }
 
-// Works out how a cell's floor should look from the territories, without asking `Game.ground`.
-fn expected_look(game: Game, cell: Cell) -> (Color, Str) {
-  if game.shaded() is some(territory) and not territory.spares(cell) {
-    (shade_color(territory.shape()), "░░")
-  } else if game.balls.any(ball => not ball.territory.spares(cell)) {
-    (plain_felt.background, "  ")
-  } else if game.announced is some(next) and not next.ball.territory.spares(cell) {
-    (closing_felt.background, "× ")
-  } else {
-    (safe_felt.background, "· ")
-  }
-}
-
-test "each cell has the color and the pattern of its kind of floor" {
-  var patterns_seen = Set<Text>()
-  for game in sample() {
-    picture = Picture(game)
-    for cell in floor.cells {
-      if cell == game.beetle.cell or cell == game.chalk.cell { continue }
-
-      (background, pattern) = expected_look(game, cell)
-      for half, place in halves_of(cell) {
-        Glyph { char, style } = picture.at(place)
-        if char.is_digit() { continue }
-
-        is_drawn_over = picture.at(place).is_ball()
-          or picture.at(place).is_box()
-          or picture.at(place).is_bracket()
-          or picture.at(place).is_arrow()
-          or char is '⠁'..='⣿'
-        expect style.background == background
-        expect is_drawn_over or char == pattern.char_list()[half]
-      }
-
-      patterns_seen.add(pattern)
-    }
-  }
-
-  expect patterns_seen.size == 4
-}
-
-const palettes = [ColorSupport.ansi16, :ansi256]
-
-fn floor_colors() -> List<Color> {
-  [plain_felt, safe_felt, closing_felt].map(felt => felt.background) + Shape.all.map(shade_color)
-}
-
-test "no two kinds of floor or of ball have the same color, in any palette" {
-  palette = each(palettes)
-  sent = (floor_colors() + Shape.all.map(ball_color)).map(
-    color => as_sent(Style { color }, palette).color
-  )
-  expect sent.all(color => sent.count(other => other == color) == 1)
-}
-
-test "every kind of floor shows its pattern, and the cushion and any dots, in any palette" {
-  palette = each(palettes)
-  felt = each([plain_felt, safe_felt, closing_felt] + Shape.all.map(shaded_felt))
-  var picture = Canvas(_ => felt), frame = Frame.new((74, 21))
-  for at, color in [ring_color, warning_color] + Shape.all.map(ball_color) {
-    picture.dot(Point { x: 2000 * at, y: 0 }, color)
-  }
-
-  picture.show(edit frame)
-  for run in frame.runs().join([]) {
-    style = as_sent(run.style, palette)
-    expect run.text.is_blank() or style.color != style.background
-  }
-}
-
-test "in 16 colors, the floor that the first ball will take is marked so that it can be seen" {
-  glyph = Picture(Game(1), :ansi16).at(halves_of(Cell { column: 0, row: -7 })[0])
-  expect glyph.char == '×' and glyph.style.color != glyph.style.background
-}
-
-test "in 16 colors, a ball that's shoved around the middle isn't shaded like the refuge" {
-  var game = Game(1)
-  while game.aim()?.direction != :right {
-    if game.beetle.cell.row > -5 and game.now % 2 == 0 { game.plan_step(:up) }
-    game.tick()
-  }
-
-  game.shove()
-  picture = Picture(game, :ansi16)
-  (refuge, shaded) = (picture.at((36, 10)), picture.at((36, 18)))
-  expect (refuge.char, shaded.char) == ('·', '░')
-  expect shaded.style.background != refuge.style.background
-}
+// The ring and the arrow.
 
 test "the ring is three and a half cells from the beetle, and is gone while a shove has to wait" {
   expect Picture(Game(1)).dots(ring_color).size == 16
@@ -418,10 +433,6 @@ test "the picture has room for the arrow, wherever a ball meets the cushion" {
   }
 }
 
-fn beside(ball: Ball, way: Direction) -> Point {
-  Point { x: ball.at.x + 2000 * way.across, y: ball.at.y + 2000 * way.downward }
-}
-
 test "a ball that would be shoved at the cushion beside it has an arrow too" {
   var game = Game(1)
   for direction in List.filled(10, Direction.left) + List.filled(4, Direction.up) {
@@ -436,90 +447,7 @@ test "a ball that would be shoved at the cushion beside it has an arrow too" {
   expect Picture(game).places_of(glyph => glyph.char == '↑').size == 1
 }
 
-test "a ball's tail is where it has just been, in its own color" {
-  var game = Game(1)
-  for _ in 0..90 { game.tick() }
-  picture = Picture(game)
-  color = picture.at(place_at(Point { x: -12_500, y: -13_000 })).style.color
-  tail = List.filled_by(6, i => dot_at(Point { x: -13_200 - 700 * i, y: -13_000 }))
-  expect color == ball_color(:around_middle) and picture.dots(color) == Set.of(tail)
-}
-
-test "nothing is drawn in the color that's behind it" {
-  for game in sample() {
-    expect Picture(game)
-      .places_of(glyph => glyph.char != ' ' and glyph.style.color == glyph.style.background)
-      .is_empty()
-  }
-}
-
-// Returns one of the 256 colors in Oklab, where distance is how different two colors look.
-fn look_of(color: Color) -> (F64, F64, F64) {
-  :numbered(number) = color else panic("the table is drawn in numbered colors")
-  levels: [u8; 6] = [0, 95, 135, 175, 215, 255]
-  n = Int(number)
-  if n >= 232 {
-    gray = u8(8 + 10 * (n - 232))
-    return colors.rgb(gray, gray, gray).to_oklab()
-  }
-
-  colors.rgb(levels[(n - 16) / 36], levels[(n - 16) / 6 % 6], levels[(n - 16) % 6]).to_oklab()
-}
-
-// Black and white are 1 apart.
-fn Glyph.stands_out(self) -> Bool {
-  (ink, behind) = (look_of(@style.color), look_of(@style.background))
-  (ink.0 - behind.0).hypot(ink.1 - behind.1).hypot(ink.2 - behind.2) > 0.25
-}
-
-test "a ball can be seen as it rolls over the chalk" {
-  var game = Game(1)
-  while not game.balls.any(ball => game.chalk.cell.has(ball.at)) { game.tick() }
-  picture = Picture(game)
-  glyphs = halves_of(game.chalk.cell).map(half => picture.at(half))
-  expect glyphs.any(glyph => glyph.is_ball() and glyph.stands_out())
-}
-
-// Returns the cells where a ball or the arrow has something other than floor under it.
-fn overlaps(game: Game) -> List<Cell> {
-  var points = game.balls.map(ball => ball.at)
-  var cells: List<Cell> = [game.chalk.cell, game.beetle.cell]
-  if game.aim() is some(aim) { points.push(beside(game.balls[aim.index], aim.direction)) }
-  if game.announced is some(next) {
-    cells.extend(floor.cells.filter(cell => cell.has(next.ball.at)))
-  }
-
-  cells.filter(cell => points.any(point => cell.has(point)))
-}
-
-test "every ball and arrow stands out in any palette, whatever it's drawn over" {
-  var moments = sample(), covered = Set<Text>()
-  for seed in 1..=20 {
-    for game in played(u64(seed)) {
-      cell = overlaps(game).first() else continue
-      moments.push(game)
-      covered.add(
-        if cell == game.chalk.cell {
-          "chalk"
-        } else if cell == game.beetle.cell {
-          "beetle"
-        } else {
-          "countdown"
-        }
-      )
-    }
-  }
-
-  expect covered.size == 3
-  for game in moments {
-    for glyph in Picture(game).rows.join([]) {
-      if not glyph.is_ball() and not glyph.is_arrow() { continue }
-
-      reduced = as_sent(glyph.style, :ansi16)
-      expect glyph.stands_out() and reduced.color != reduced.background
-    }
-  }
-}
+// The beetle.
 
 test "the beetle blinks while it can't be hit, and stays hurt at the end" {
   var blinks = Set<Bool>()
@@ -585,6 +513,8 @@ test "the sheltered beetle can't pass for another look, the chalk or the floor, 
   expect Glyph { char: '@', style }.stands_out() and reduced.color != reduced.background
 }
 
+// Dens and strays.
+
 // Moments from several games, and from dens that are clear, closing and all but clear.
 fn den_sample() -> List<Game> {
   sample() + [game_beside_clear_den(1, 3), game_with_closing_den(), game_with_one_stray()]
@@ -618,26 +548,9 @@ test "just the den's cells have boxes, which stand out and tell each kind of flo
   expect boxes_seen.size == 4
 }
 
-// Returns the picture's characters from one cell to another, as a terminal with NO_COLOR shows
-// them.
-fn Picture.text(self, top_left: (Int, Int), bottom_right: (Int, Int)) -> List<Text> {
-  @rows[10 + top_left.1..11 + bottom_right.1].map(glyphs => {
-    glyphs[36 + 2 * top_left.0..38 + 2 * bottom_right.0].map(glyph => "{glyph.char}").join("")
-  })
-}
-
 test "the den doesn't hide the beetle or the chalk" {
   game = game_with([ball_at(9000, 0, :right)], beetle: (3, 6), den: (4, 7))
   expect Picture(game, :no_color).text((3, 6), (5, 8)) == ["}\{ □ □", " □ □ □", " □[] □"]
-}
-
-// Works out whether a ball reaches the den from its territory, without asking `Game.is_stray`.
-fn reaches_den(game: Game, ball: Ball) -> Bool {
-  middle = game.dens.current?.middle else return false
-  floor.cells.any(cell => {
-    cell.center().distance_squared(middle.center()) < 3000 * 3000
-      and not ball.territory.spares(cell)
-  })
 }
 
 test "just the strays are reversed and in brackets, which give way to all that matters more" {
@@ -687,4 +600,105 @@ test "a stray's brackets don't hide the beetle, the chalk or another ball" {
   balls = [4000, 9000, 12_000, 13_000].map(x => ball_at(x, 16_000, :down))
   picture = Picture(game_with(balls, beetle: (3, 8), den: (0, 0)))
   expect picture.text((1, 8), (7, 8)) == [" ⇐(◆}\{[]◆)(◆◆)"]
+}
+
+// Colors that can be told apart.
+
+test "no two kinds of floor or of ball have the same color, in any palette" {
+  palette = each(palettes)
+  sent = (floor_colors() + Shape.all.map(ball_color)).map(
+    color => as_sent(Style { color }, palette).color
+  )
+  expect sent.all(color => sent.count(other => other == color) == 1)
+}
+
+test "every kind of floor shows its pattern, and the cushion and any dots, in any palette" {
+  palette = each(palettes)
+  felt = each([plain_felt, safe_felt, closing_felt] + Shape.all.map(shaded_felt))
+  var picture = Canvas(_ => felt), frame = Frame.new((74, 21))
+  for at, color in [ring_color, warning_color] + Shape.all.map(ball_color) {
+    picture.dot(Point { x: 2000 * at, y: 0 }, color)
+  }
+
+  picture.show(edit frame)
+  for run in frame.runs().join([]) {
+    style = as_sent(run.style, palette)
+    expect run.text.is_blank() or style.color != style.background
+  }
+}
+
+test "in 16 colors, the floor that the first ball will take is marked so that it can be seen" {
+  glyph = Picture(Game(1), :ansi16).at(halves_of(Cell { column: 0, row: -7 })[0])
+  expect glyph.char == '×' and glyph.style.color != glyph.style.background
+}
+
+test "in 16 colors, a ball that's shoved around the middle isn't shaded like the refuge" {
+  var game = Game(1)
+  while game.aim()?.direction != :right {
+    if game.beetle.cell.row > -5 and game.now % 2 == 0 { game.plan_step(:up) }
+    game.tick()
+  }
+
+  game.shove()
+  picture = Picture(game, :ansi16)
+  (refuge, shaded) = (picture.at((36, 10)), picture.at((36, 18)))
+  expect (refuge.char, shaded.char) == ('·', '░')
+  expect shaded.style.background != refuge.style.background
+}
+
+test "nothing is drawn in the color that's behind it" {
+  for game in sample() {
+    expect Picture(game)
+      .places_of(glyph => glyph.char != ' ' and glyph.style.color == glyph.style.background)
+      .is_empty()
+  }
+}
+
+test "a ball can be seen as it rolls over the chalk" {
+  var game = Game(1)
+  while not game.balls.any(ball => game.chalk.cell.has(ball.at)) { game.tick() }
+  picture = Picture(game)
+  glyphs = halves_of(game.chalk.cell).map(half => picture.at(half))
+  expect glyphs.any(glyph => glyph.is_ball() and glyph.stands_out())
+}
+
+// Returns the cells where a ball or the arrow has something other than floor under it.
+fn overlaps(game: Game) -> List<Cell> {
+  var points = game.balls.map(ball => ball.at)
+  var cells: List<Cell> = [game.chalk.cell, game.beetle.cell]
+  if game.aim() is some(aim) { points.push(beside(game.balls[aim.index], aim.direction)) }
+  if game.announced is some(next) {
+    cells.extend(floor.cells.filter(cell => cell.has(next.ball.at)))
+  }
+
+  cells.filter(cell => points.any(point => cell.has(point)))
+}
+
+test "every ball and arrow stands out in any palette, whatever it's drawn over" {
+  var moments = sample(), covered = Set<Text>()
+  for seed in 1..=20 {
+    for game in played(u64(seed)) {
+      cell = overlaps(game).first() else continue
+      moments.push(game)
+      covered.add(
+        if cell == game.chalk.cell {
+          "chalk"
+        } else if cell == game.beetle.cell {
+          "beetle"
+        } else {
+          "countdown"
+        }
+      )
+    }
+  }
+
+  expect covered.size == 3
+  for game in moments {
+    for glyph in Picture(game).rows.join([]) {
+      if not glyph.is_ball() and not glyph.is_arrow() { continue }
+
+      reduced = as_sent(glyph.style, :ansi16)
+      expect glyph.stands_out() and reduced.color != reduced.background
+    }
+  }
 }

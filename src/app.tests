@@ -156,7 +156,9 @@ test "a game with no dash plays just as it did before there were dashes" {
   ]
 }
 
-// Where the beetle goes, written from the ticket's words. It reads the rest from the real game.
+// Where the beetle goes and when it's hit, by the rules in README.md and NOTES.md. It shares no
+// code with `Beetle`, so that it can check it, and reads the balls and the chalk from the real
+// game.
 type Model {
   cell: Cell = Cell { column: 0, row: 0 },
   steps: List<Direction> = [],

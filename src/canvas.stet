@@ -94,6 +94,10 @@ fn Canvas.tile_at(self, point: Point) -> edit Tile {
   @tiles[row * columns + column]
 }
 
+// Says that a point is between the picture's sides, which are 18 and a half cells from its middle.
+// Beyond them, `char_at` would wrap around into another row.
+pub spec fn is_between_sides(point: Point) -> Bool { point.x.abs() < 37_000 }
+
 // Says which character the picture has at a point of the table.
 pub spec fn Canvas.char_at(self, point: Point) -> Char? {
   (column, row) = place_of(point)
@@ -154,7 +158,7 @@ pub fn Canvas.fill(edit self, cell: Cell, chars: [Char; 2], style: Style) {
 
   // Filling a cell of the floor leaves the rest of the picture alone, out to its sides.
   claim every point: Point {
-    if cell.is_floor() and not cell.has(point) and point.x.abs() < 37_000 {
+    if cell.is_floor() and not cell.has(point) and is_between_sides(point) {
       @char_at(point) == (old self).char_at(point)
     }
   }

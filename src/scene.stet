@@ -216,10 +216,11 @@ fn draw_beetle(edit picture: Canvas, game: Game) {
   claim shows_shelter_truly(picture, game)
   claim if shows_aim_truly(old picture, game) { shows_aim_truly(picture, game) }
 
-  // The arrow points away from the beetle, so it's never in the beetle's cell.
+  // The arrow points away from the beetle, so it's never in the beetle's cell. Nor is it beyond the
+  // picture's sides, where `Canvas.fill` promises nothing.
   prove if game.aim() is some(aim) {
     not game.beetle.cell.has(arrow_place(game.balls[aim.index], aim))
-      and arrow_place(game.balls[aim.index], aim).x.abs() < 37_000
+      and canvas.is_between_sides(arrow_place(game.balls[aim.index], aim))
   }
 
   look = beetle_look(game)

@@ -42,7 +42,6 @@ fn play(command: exec.Command, steps: [(Str, Str)]) {
 }
 
 fn main() {
-  // To pass arguments, write "{program} ARG" in place of `program`.
   program = settings.program("PROGRAM") else panic("PROGRAM isn't set")
   play(program, [("", "Press Enter"), ("\r", "New ball in"), ("", "Balls 1")])
 

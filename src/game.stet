@@ -79,11 +79,14 @@ pub fn Game.is_over(self) -> Bool { @lives == 0 }
 
 pub fn Game.score(self) -> Int { @chalk.score + @dens.score }
 
+// Plays one tick. `unrolled` has the balls as they were before it, since a hit counts in either
+// place.
 pub fn Game.tick(edit self) {
   require not @is_over()
   claim @now == old @now + 1
   claim follows_ball_rules(old self, self)
   claim follows_move_rules(old self, self)
+  claim follows_dash_rules(old self, self)
   claim follows_safety_rules(old self, self)
   claim follows_hit_rule(old self, self)
   claim keeps_shove_wait(old self, self)

@@ -65,6 +65,15 @@ fn Game.roll_balls(edit self) -> List<Ball> {
 // Moves the clock on, and brings in or announces a ball that's due. That has to be one step, since
 // Game claims that an announced ball is never overdue.
 fn Game.advance_clock(edit self) {
+  claim identical(self, Game {
+    ..old self,
+    now: old @now + 1,
+    balls: @balls,
+    announced: @announced,
+    announces_at: @announces_at,
+    rng: @rng,
+  })
+
   @now += 1
   if @announced is some(next) {
     if next.enters_at == @now {

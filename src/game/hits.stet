@@ -26,6 +26,8 @@ spec fn is_on_cell(balls: [Ball], cell: Cell) -> Bool {
 }
 
 fn Game.look_for_hit(edit self, unrolled: [Ball]) {
+  claim identical(self, Game { ..old self, lives: @lives, dazed_until: @dazed_until })
+
   if @is_hit_on(@beetle.cell, unrolled) {
     @lives -= 1
     @dazed_until = @now + daze_ticks

@@ -48,6 +48,13 @@ spec fn follows_move_rules(before: Game, after: Game) -> Bool {
     steps_between(from, to) <= 1 and after.beetle.next_dash_at == before.beetle.next_dash_at
   }
 
+  stays_near and uses_up_plan and dashes_as_planned
+}
+
+// Says where a dash stops.
+spec fn follows_dash_rules(before: Game, after: Game) -> Bool {
+  (from, to) = (before.beetle.cell, after.beetle.cell)
+
   // Only the cushion, the chalk or a hit cuts a dash short.
   dashes_in_full = before.beetle.planned_dash is not some(direction)
     or steps_between(from, to) == 3
@@ -64,7 +71,7 @@ spec fn follows_move_rules(before: Game, after: Game) -> Bool {
     }
   }
 
-  stays_near and uses_up_plan and dashes_as_planned and dashes_in_full and jumps_nothing
+  dashes_in_full and jumps_nothing
 }
 
 spec fn steps_between(from: Cell, to: Cell) -> Int {
@@ -86,7 +93,30 @@ spec fn is_crossed(cell: Cell, from: Cell, to: Cell) -> Bool {
 
 // Takes the dash that's planned, or else any step that's due.
 fn Game.move_beetle(edit self, unrolled: [Ball]) {
+  proved require @beetle.planned_dash is none or @now >= @beetle.next_dash_at
   claim identical(self, Game { ..old self, beetle: @beetle, chalk: @chalk })
+  claim follows_move_rules(old self, self)
+
+  // A dash stops just where `follows_dash_rules` needs it to, once any hit has been taken.
+  claim if old @beetle.planned_dash is some(direction) {
+    steps_between(old @beetle.cell, @beetle.cell) == 3
+      or @beetle.cell.neighbor(direction) is none
+      or @beetle.cell == @chalk.cell
+      or @is_hit_on(@beetle.cell, unrolled)
+  }
+
+  claim every cell: Cell {
+    if is_crossed(cell, old @beetle.cell, @beetle.cell) {
+      cell != @chalk.cell and not @is_hit_on(cell, unrolled)
+    }
+  }
+
+  // Each safe cell that a dash enters is a touch. A move does nothing else to the chalk.
+  claim @chalk.cell == old @chalk.cell and @chalk.score == old @chalk.score
+  claim @chalk.has_touched
+    == (old @chalk.has_touched
+      or crosses_refuge(old @beetle.cell, self)
+      or (old @beetle.planned_dash is not none and @ground(@beetle.cell) is :safe))
 
   direction = @beetle.planned_dash else {
     @beetle.take_step(@now)

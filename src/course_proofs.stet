@@ -251,7 +251,6 @@ proof fn misses_the_middle(u: Int, v: Int, line: Int, inward: Int, along: Int) {
   if line.abs() <= 370_000 {
     spec most_square = (speed + 1) * (speed + 1)
     product_grows(square, line.abs(), most_square, 370_000)
-    product_grows(weight, along.abs(), long_axis * long_axis * most_square, 57_000_000)
     mul_monotonic(31_500_000_000, inward, skew.abs())
     one_is_small(u.abs(), v.abs())
     square_grows(line, 370_000)

@@ -86,8 +86,10 @@ pub fn draw(game: Game) -> Canvas {
   draw_beetle(edit picture, game)
   if game.announced is some(next) { draw_countdown(edit picture, next, game.now) }
   for at, ball in game.balls {
-    // Each ball leaves a sign where the earlier ones are, and may hide the arrow but not change it.
+    // Each ball leaves a sign where the earlier ones are.
     invariant every drawn in game.balls[..at] { shows_ball(picture, drawn.at) }
+
+    // It may hide the arrow, but not change it.
     invariant shows_aim_truly(picture, game)
 
     // None lands on a sheltered beetle.

@@ -61,8 +61,9 @@ pub proof fn slack_is_enough(caustic: Caustic, at: Point, velocity: Velocity) {
 
   claim Territory.of_caustic(caustic).holds_line(at, velocity)
 
-  // `holds_line` compares the same two numbers, each times the speed squared.
   spec (scaled, square) = (scaled_caustic(at, velocity), velocity.speed_squared())
+
+  // `holds_line` compares the same two numbers, each times the speed squared.
   scaling_keeps_order(scaled / square, Territory.of_caustic(caustic).edge, square)
 }
 

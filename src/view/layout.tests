@@ -173,6 +173,21 @@ test "walking to the chalk scores it, and another piece appears" {
   expect cells_showing(player.screen(), '[') == [player.app.game.chalk.cell]
 }
 
+test "the first game in README.md goes as it says, at two taps a second or faster" {
+  var player = Player(7)
+  ticks_per_tap = each(3..=13)
+  player.wait(75)
+  expect player.beetle() == "@@" and player.screen().contains("●")
+  for key in "ddddssssssss".chars {
+    player.press("{key}")
+    player.wait(ticks_per_tap)
+  }
+
+  expect player.status().starts_with("Score 2 ") and player.status().ends_with("♥ ♥ ♥")
+  expect cells_showing(player.screen(), '[') == [player.app.game.chalk.cell]
+  expect player.app.game.chalk.cell != player.app.game.beetle.cell
+}
+
 test "the status line offers the bonus for a touch just after a hit" {
   var player = Player(1)
   player.app.game = game_sheltered_while_dazed()

@@ -141,7 +141,7 @@ A ball is a stray just while its territory reaches a cell of the den. One that's
 ### Keys and pauses
 **Proved.** Pausing stops a game that's being played, and changes nothing else in it. A tick then does nothing. That holds for a hold-up and for "Quit this game?" too.
 
-**Only tested.** Tests check that a tick lasts a 25th of a second, what each key and its capital does, what brings each pause, and which keys end it. They check that a game pauses when it's held up and not for a short delay, that no tick passes after Ctrl-Z, and that `q` alone never quits a game. Holds of many lengths are tried on a simulated terminal. Flow control, signals, Ctrl-Z and `fg` are tried on a real one, under a real shell.
+**Only tested.** Tests check that a tick lasts a 25th of a second, what each key and its capital does, what brings each pause, and which keys end it. They check that a game pauses when it's held up and not for a short delay, that no tick passes after Ctrl-Z, and that `q` alone never quits a game. Holds of many lengths are tried on a simulated terminal. Flow control and signals are tried on a real one, and Ctrl-Z and `fg` under a real shell.
 
 ### The picture
 **Proved.** Each cell's floor is given the right look. It has the safe color and the dot just when it's safe, and `×` just when it's closing. After a shove, the shading goes to just the cells that the ball's new territory reaches.

@@ -79,8 +79,8 @@ pub fn Game.is_over(self) -> Bool { @lives == 0 }
 
 pub fn Game.score(self) -> Int { @chalk.score + @dens.score }
 
-// Plays one tick. `unrolled` has the balls as they were before it, since a hit counts in either
-// place.
+// Plays one tick. `unrolled` has the balls as they were before it, since a ball can hit the beetle
+// both before and after it rolls.
 pub fn Game.tick(edit self) {
   require not @is_over()
   claim @now == old @now + 1
